@@ -1,0 +1,135 @@
+// What has become of each stone, which clump it's in, and where each clump came from. Other modules
+// can only change a Census through these methods, so its rules hold however the stones move.
+import ./grouping { Grouping }
+import ./heirs
+import ./watch { Watch }
+
+// A clump is known by its place in the order of birth. The original asteroid is clump 0.
+pub type ClumpId = Size
+
+pub type Fate = flying | on_planet | on_moon | escaped
+
+// `family` is the clump that the stone is in, or was last in.
+pub data Entry { fate: Fate = :flying, family: ClumpId = 0, is_loose: Bool = false }
+
+pub fn Entry.clump(self) -> ClumpId? {
+  if @fate == :flying and not @is_loose { @family } else { none }
+}
+
+// `born` counts surveys. `joined` is the clump that swallowed this one, if any did.
+pub data Clump { parent: ClumpId?, born: Int, joined: ClumpId? = none }
+
+pub data Tally { flying: Int, landed: Int, escaped: Int }
+
+pub type Census {
+  pub readonly original: Size,
+  pub readonly entries: List<Entry>,
+  pub readonly clumps: List<Clump>,
+  pub readonly watch: Watch,
+  surveys_taken: Int = 0,
+}
+  // No stone is ever added or lost.
+  claim @entries.size == @original and @watch.stone_count == @original
+  claim every entry in @entries { entry.family < @clumps.size }
+  // Every clump but the first has an older parent, so each descends from the original asteroid.
+  claim @clumps.size >= 1
+  claim every id, clump in @clumps {
+    if clump.parent is some(parent) { parent < id } else { id == 0 }
+  }
+  // Two stones in flight are only ever told apart after they've stayed apart for the set time.
+  claim every a, first in @entries {
+    every b, second in @entries {
+      if first.fate == :flying and second.fate == :flying and first.clump() != second.clump() {
+        @watch.have_stayed_apart(a, b)
+      }
+    }
+  }
+
+pub fn Census.new(stone_count: Size) -> Census {
+  claim result.original == stone_count
+  claim every entry in result.entries { entry.clump() == 0 }
+
+  Census {
+    original: stone_count,
+    entries: List.filled(stone_count, Entry {}),
+    clumps: [Clump { parent: none, born: 0 }],
+    watch: Watch(stone_count),
+  }
+}
+
+pub fn Census.count(self, fate: Fate) -> Int { @entries.count(entry => entry.fate == fate) }
+
+pub fn Census.tally(self) -> Tally {
+  claim result.flying + result.landed + result.escaped == @original
+  claim result.flying == @count(:flying) and result.escaped == @count(:escaped)
+
+  var tally = Tally { flying: 0, landed: 0, escaped: 0 }
+  for counted, entry in @entries {
+    invariant tally.flying + tally.landed + tally.escaped == counted
+
+    match entry.fate {
+      :flying => tally.flying += 1
+      :on_planet | :on_moon => tally.landed += 1
+      :escaped => tally.escaped += 1
+    }
+  }
+
+  tally
+}
+
+pub fn Census.members(self, clump: ClumpId) -> List<Size> {
+  claim every stone in result { stone < @original }
+  claim every stone, entry in @entries { result.has(stone) == (entry.clump() == clump) }
+
+  var members = List<Size>()
+  for stone, entry in @entries {
+    if entry.clump() == clump { members.push(stone) }
+  }
+
+  members
+}
+
+pub proof fn no_stone_is_in_two_clumps(census: Census, stone: Size, a: ClumpId, b: ClumpId) {
+  claim if census.members(a).has(stone) and census.members(b).has(stone) { a == b }
+}
+
+// Ends a stone's flight. A stone that has already landed or escaped stays as it is.
+pub fn Census.settle(edit self, stone: Size, fate: Fate) {
+  require stone < @original
+  claim identical(self, Census { ..old self, entries: @entries })
+  claim every other, before in old @entries {
+    is_settled = other == stone and before.fate == :flying
+    @entries[other] == (if is_settled { Entry { ..before, fate } } else { before })
+  }
+
+  if @entries[stone].fate == :flying { @entries[stone].fate = fate }
+}
+
+// Takes in a survey of which stones are touching. Clumps that touch become one at once, and a
+// clump splits when its parts have been apart in every survey that the watch remembers.
+pub fn Census.regroup(edit self, survey: Grouping) {
+  require survey.leaders.size == @original
+  claim @original == old @original
+  claim @watch.surveys == (old @watch.surveys)[1..] + [survey]
+  claim every stone, before in old @entries {
+    if before.fate == :flying { @entries[stone].fate == :flying } else { @entries[stone] == before }
+  }
+
+  // History is never rewritten.
+  claim @clumps.size >= old @clumps.size
+  claim every id, before in old @clumps {
+    @clumps[id].parent == before.parent and @clumps[id].born == before.born
+  }
+
+  @surveys_taken += 1
+  @watch.record(survey)
+  parts = @watch.parts()
+  homes = heirs.house(edit @clumps, @entries, parts, @surveys_taken)
+  @entries =
+    List.filled_by(@original, stone => @entries[stone].moved_to(homes[parts.leaders[stone]]))
+}
+
+fn Entry.moved_to(self, home: ClumpId?) -> Entry {
+  if @fate != :flying { return self }
+  Entry { family: home else @family, is_loose: home is none }
+}

@@ -23,13 +23,13 @@ pub fn Moon.at(self, time: F32) -> Vec2 {
   direction(@phase + time * sqrt(planet_mass / @orbit.powi(3))) * @orbit
 }
 
-// A heap whose center comes about this near is likely to be pulled apart.
-pub fn Moon.tidal_reach(self) -> F32 { @radius * 3.4 }
-
 pub type Ground = planet | moon
 
 // The planet or a moon, at one moment.
 pub data Body { ground: Ground, at: Vec2, radius: F32, mass: F32 }
+
+// A heap whose center comes about this near to a moon is likely to be pulled apart.
+pub fn Body.tidal_reach(self) -> F32 { @radius * 4 }
 
 // Where everything is at one moment.
 pub data Sky { bodies: List<Body> }
@@ -54,6 +54,10 @@ pub fn Sky.pull_at(self, at: Vec2) -> Vec2 {
 // The body that a circle is touching, if there is one.
 pub fn Sky.body_touching(self, at: Vec2, radius: F32) -> Body? {
   @bodies.first_where(body => (body.at - at).length() < body.radius + radius)
+}
+
+pub fn Sky.is_in_tide(self, at: Vec2) -> Bool {
+  @bodies.any(body => body.ground == :moon and (body.at - at).length() < body.tidal_reach())
 }
 
 // Things that leave at escape speed are counted as gone from this far out, beyond every moon.

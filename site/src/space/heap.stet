@@ -3,7 +3,11 @@ import shading { Vec2, direction, random, sqrt }
 import ../rules/grouping { Grouping }
 
 // Every stone weighs the same, so a count of stones is also a weight.
-pub const stone_mass: F32 = 0.034
+const stone_mass: F32 = 0.0048
+
+// Stones are lumpy, so near ones pull on each other harder than two points would. That's what makes
+// a stretched heap bead into clumps, where it would otherwise thin into dust.
+const lumpiness: F32 = 8
 
 const stiffness: F32 = 260
 const bounce_damping: F32 = 7
@@ -28,7 +32,7 @@ pub fn pile_up(stone_count: Size, seed: Int) -> List<Stone> {
   })
 
   // The stones shoulder each other into place. They're stopped each time, or the heap would burst.
-  for _ in 0..40 {
+  for _ in 0..200 {
     interact(edit stones, 0.035)
     for edit stone in stones {
       stone.at += replace(edit stone.velocity, Vec2.zero()) * 0.035
@@ -59,14 +63,17 @@ inline fn Stone.force_from(self, other: Stone) -> Vec2 {
   offset = other.at - @at
   distance = max(offset.length(), 0.001)
   reach = @radius + other.radius
-  if distance >= reach {
-    return offset * (stone_mass / (distance * distance * distance))
-  }
+  if distance >= reach { return offset * (gravity(distance) / distance) }
 
   // Stones that overlap push apart like a damped spring, and drag on each other as they slide.
   (toward, relative) = (offset / distance, other.velocity - @velocity)
   push = (reach - distance) * stiffness - relative.dot(toward) * bounce_damping
-  toward * (stone_mass / (reach * reach) - max(push, 0)) + relative * friction
+  toward * (gravity(reach) - max(push, 0)) + relative * friction
+}
+
+inline fn gravity(distance: F32) -> F32 {
+  nearness = 1 / (distance * distance)
+  stone_mass * nearness * (1 + lumpiness * nearness)
 }
 
 pub fn Stone.coast(edit self, seconds: F32) {
@@ -89,20 +96,19 @@ pub fn survey(stones: [Stone], stone_count: Size) -> Grouping {
   touching
 }
 
-// Some stones, taken as one round thing.
+// Some stones, taken as one thing: their center of mass, and the circle there that holds them all.
 pub data Bulk { at: Vec2, velocity: Vec2, radius: F32 }
 
 pub fn Bulk.of(stones: [Stone]) -> Bulk {
   require not stones.is_empty()
 
   share = 1 / F32(stones.size)
-  var at = Vec2.zero(), velocity = Vec2.zero(), spread: F32 = 0
+  var at = Vec2.zero(), velocity = Vec2.zero()
   for stone in stones {
     at += stone.at * share
     velocity += stone.velocity * share
   }
 
-  // This is the radius of an even disc that has the same spread, so one straggler hardly counts.
-  for stone in stones { spread += (stone.at - at).length_squared() * share }
-  Bulk { at, velocity, radius: sqrt(2 * spread) + 0.5 }
+  radius = stones.map(stone => (stone.at - at).length() + stone.radius).max() else 0
+  Bulk { at, velocity, radius }
 }

@@ -1,0 +1,160 @@
+// One asteroid's pass, from the first sighting to the last stone. This moves the stones, and tells
+// the census what happens to them.
+import shading { Vec2, vec2 }
+import ../rules/census { Census, ClumpId }
+import ../rules/watch { surveys_a_second }
+import ./encounters { Encounter }
+import ./heap { Stone }
+import ./sky { Body, Moon, Sky, has_escaped }
+import ./tracks { Track }
+import ./tug { Tug, dock }
+
+pub const steps_a_second = 60
+pub const step_seconds: F32 = 1 / F32(steps_a_second)
+
+// Stones that are caught in orbit might never come down, so a pass ends after this long.
+const most_steps = 100 * steps_a_second
+
+// The tug never parks nearer than this to its clump.
+const least_gap: F32 = 3
+
+// The place that the tug holds: `gap` beyond a clump's edge in the direction `bearing`.
+// If the near stones are drawn toward the tug, it backs away and draws them out farther.
+pub data Station { clump: ClumpId, bearing: Vec2, gap: F32 }
+
+pub type Event = landed(stone: Stone, body: Body) | escaped(stone: Stone)
+
+// `stones` has only those in flight. With no station, the tug goes back to its dock.
+pub type Flight {
+  pub readonly moons: List<Moon>,
+  pub readonly stones: List<Stone>,
+  pub readonly census: Census,
+  pub readonly tracks: List<Track>,
+  pub readonly tug: Tug = Tug {},
+  pub readonly station: Station? = none,
+  pub readonly steps: Int = 0,
+}
+
+pub fn Flight.new(encounter: Encounter) -> Flight {
+  stones = encounter.asteroid()
+  var flight = Flight { moons: encounter.moons, stones, census: Census(stones.size), tracks: [] }
+  flight.follow_clumps()
+  flight
+}
+
+pub fn Flight.time(self) -> F32 { F32(@steps) * step_seconds }
+
+pub fn Flight.sky(self) -> Sky { Sky(@moons, @time()) }
+
+pub fn Flight.is_over(self) -> Bool { @stones.is_empty() or @steps >= most_steps }
+
+pub fn Flight.track_of(self, clump: ClumpId) -> read Track? {
+  @tracks.first_where(track => track.clump == clump)
+}
+
+// ## The tug
+
+// Sends the tug to a place, from where it keeps pace with the nearest clump.
+pub fn Flight.send_tug(edit self, to: Vec2) {
+  clumps = @tracks.filter(track => track.clump is not none)
+  nearest = clumps.min_by(track => (to - track.bulk.at).length()) else return
+  clump = nearest.clump else return
+  bearing = (to - nearest.bulk.at).normalize() else vec2(0, -1)
+  gap = (to - nearest.bulk.at).length() - @extent(nearest, bearing)
+  @station = Station { clump, bearing, gap: max(gap, least_gap) }
+}
+
+pub fn Flight.recall_tug(edit self) { @station = none }
+
+// How far a clump reaches from its center, in one direction. This goes by the spread of all its
+// stones, so that one straggler hardly counts.
+fn Flight.extent(self, track: Track, bearing: Vec2) -> F32 {
+  members = @stones.filter(stone => @census.entries[stone.id].clump() == track.clump)
+  spread = members.sum(stone => (stone.at - track.bulk.at).dot(bearing).powi(2))
+  2 * (spread / F32(track.stone_count)).sqrt()
+}
+
+// Where the tug is bound for, and how fast that place is moving.
+pub fn Flight.tug_goal(self) -> (Vec2, Vec2) {
+  if @station is some(station) and @track_of(station.clump) is some(track) {
+    distance = @extent(track, station.bearing) + station.gap
+    return (track.bulk.at + station.bearing * distance, track.bulk.velocity)
+  }
+
+  (dock, Vec2.zero())
+}
+
+// ## Moving on
+
+// Once the pass is over, the moons and the tug still move, but the tally is final.
+pub fn Flight.step(edit self) -> ignorable List<Event> {
+  if @tug.fuel == 0 or @is_over() { @station = none }
+  (goal, drift) = @tug_goal()
+  @tug.fly(goal, drift, step_seconds)
+  @steps += 1
+  if @is_over() { return [] }
+
+  @move_stones()
+  var events = @land_stones()
+  if @steps % (steps_a_second / surveys_a_second) == 0 or @stones.is_empty() { events += @survey() }
+
+  events
+}
+
+fn Flight.move_stones(edit self) {
+  now = @sky()
+  heap.interact(edit @stones, step_seconds)
+  for edit stone in @stones {
+    stone.velocity += now.pull_at(stone.at) * step_seconds + @tug.tow(stone.at, step_seconds)
+    stone.coast(step_seconds)
+  }
+
+  for edit track in @tracks { track.bulk.at += track.bulk.velocity * step_seconds }
+}
+
+fn Flight.land_stones(edit self) -> List<Event> {
+  now = @sky()
+  var events = List<Event>()
+  for stone in @stones {
+    body = now.body_touching(stone.at, stone.radius) else continue
+    @census.settle(stone.id, if body.ground == :planet { :on_planet } else { :on_moon })
+    events.push(:landed(stone, body))
+  }
+
+  @drop_settled()
+  events
+}
+
+// Stones that touch escape together, so that a clump isn't eaten away as it crosses the line.
+fn Flight.survey(edit self) -> List<Event> {
+  touching = heap.survey(@stones, @census.original)
+  @census.regroup(touching)
+  var events = List<Event>()
+  groups = touching.groups(id => @census.entries[id].fate == :flying)
+  for group in groups {
+    stones = @stones.filter(stone => touching.leaders[stone.id] == touching.leaders[group[0]])
+    bulk = heap.Bulk.of(stones)
+    if not has_escaped(bulk.at, bulk.velocity) { continue }
+    for stone in stones {
+      @census.settle(stone.id, :escaped)
+      events.push(:escaped(Stone { ..stone, velocity: bulk.velocity }))
+    }
+  }
+
+  @drop_settled()
+  @follow_clumps()
+  events
+}
+
+fn Flight.drop_settled(edit self) {
+  @stones.retain(stone => @census.entries[stone.id].fate == :flying)
+}
+
+fn Flight.follow_clumps(edit self) {
+  @tracks = tracks.follow(@stones, @census, @moons, @time())
+
+  // If the tug's clump has gone, it stays with whichever swallowed it, or else goes home.
+  if @station is some(station) and @track_of(station.clump) is none {
+    @station = @census.clumps[station.clump].joined.map(clump => Station { ..station, clump })
+  }
+}

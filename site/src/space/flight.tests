@@ -1,0 +1,74 @@
+fn first_flight() -> Flight { Flight(encounters.all[0]) }
+
+// The tug goes this far above the asteroid's center, which is about 6 below its top.
+fn towed_from(height: F32) -> Flight {
+  var flight = first_flight()
+  flight.send_tug(flight.tracks[0].bulk.at - vec2(0, height))
+  flight
+}
+
+fn Flight.run_for(edit self, seconds: Int) {
+  for _ in 0..seconds * steps_a_second { @step() }
+}
+
+fn Flight.finish(edit self) {
+  while not @is_over() { @step() }
+}
+
+fn Flight.clump_count(self) -> Int { @tracks.count(track => track.clump is not none) }
+
+test "left alone, the whole asteroid lands, about when its forecast said" {
+  var flight = first_flight()
+  forecast = copy flight.tracks[0].forecast
+  expect forecast.outlook == :hits
+  flight.finish()
+  expect flight.census.count(:on_planet) == 180
+  expect 0 < flight.time() - forecast.seconds() < 3
+  expect flight.tug.fuel == 1
+}
+
+test "a gentle tow takes it past the planet in one piece" {
+  var flight = towed_from(18)
+  flight.finish()
+  expect flight.census.count(:escaped) == 180
+  expect flight.census.clumps.size == 1
+}
+
+test "a hard pull draws it into a string of clumps, and leaves the tail on course" {
+  var flight = towed_from(9)
+  flight.run_for(30)
+  expect flight.clump_count() >= 3
+  flight.finish()
+  expect flight.census.count(:on_planet) > 0
+}
+
+test "a close pass by a moon tears it apart, with no help from the tug" {
+  moons: List<Moon> = [Moon { orbit: 50, phase: 2.3, radius: 4 }]
+  var flight = Flight(Encounter { ..encounters.all[0], moons })
+  flight.finish()
+  expect flight.census.clumps.size >= 3
+}
+
+test "the tug goes where it's sent, and then keeps pace with the asteroid" {
+  var flight = towed_from(20)
+  flight.run_for(10)
+  expect (flight.tug.at - flight.tracks[0].bulk.at - vec2(0, -20)).length() < 0.5
+}
+
+test "the tug pulls hardest on the nearest stones" {
+  tug = Tug { at: vec2(-50, 0) }
+  expect tug.pull_at(vec2(-58, 0)).x > 3 * tug.pull_at(vec2(-66, 0)).x > 0
+}
+
+test "the tug goes home when it's recalled, or its fuel is gone" {
+  var recalled = towed_from(18), drained = towed_from(9)
+  recalled.run_for(5)
+  recalled.recall_tug()
+  recalled.run_for(5)
+  expect recalled.tug.is_docked() and 0.7 < recalled.tug.fuel < 0.9
+
+  drained.run_for(15)
+  drained.send_tug(vec2(-60, 0))
+  drained.run_for(1)
+  expect drained.tug.is_docked() and drained.tug.fuel == 0
+}

@@ -1,0 +1,29 @@
+// Each clump and each loose stone is tracked as one thing, with a forecast of its own.
+import ../rules/census { Census, ClumpId }
+import ./forecast { Almanac, Forecast }
+import ./heap { Bulk, Stone }
+import ./sky { Moon }
+
+// A loose stone's track has no clump.
+pub data Track { clump: ClumpId?, stone_count: Size, bulk: Bulk, forecast: Forecast }
+
+fn Track.new(clump: ClumpId?, stones: [Stone], almanac: Almanac) -> Track {
+  bulk = Bulk.of(stones)
+  Track { clump, stone_count: stones.size, bulk, forecast: almanac.forecast(bulk) }
+}
+
+// The largest comes first.
+pub fn follow(stones: [Stone], census: Census, moons: [Moon], now: F32) -> List<Track> {
+  almanac = Almanac(moons, now)
+  var tracks = List<Track>(), clumps = Map<ClumpId, List<Stone>>()
+  for stone in stones {
+    match census.entries[stone.id].clump() {
+      some(clump) => clumps.get_or_insert(clump, []).push(stone)
+      none => tracks.push(Track(none, [stone], almanac))
+    }
+  }
+
+  for clump, members in clumps { tracks.push(Track(clump, members, almanac)) }
+  tracks.sort_by(track => -track.stone_count)
+  tracks
+}

@@ -1,0 +1,41 @@
+// The tug. It never touches a stone, and tows them by its weight alone.
+import shading { Vec2, vec2 }
+import ./sky { attraction, planet_radius }
+
+// It weighs far more than the whole asteroid.
+const mass: F32 = 14
+const softness: F32 = 2.5
+const top_speed: F32 = 70
+
+// A full tank can change the stones' speeds by about this much, added up over all of them.
+const tank: F32 = 215
+
+// Where it waits, just over the planet's north pole.
+pub const dock: Vec2 = vec2(0, -planet_radius - 9)
+
+// `fuel` runs from 1, for a full tank, down to 0.
+pub data Tug { at: Vec2 = dock, velocity: Vec2 = Vec2.zero(), fuel: F32 = 1 }
+
+pub fn Tug.is_docked(self) -> Bool { (@at - dock).length() < 1 }
+
+// At the dock, its weight is counted as part of the planet's.
+pub fn Tug.pull_at(self, at: Vec2) -> Vec2 {
+  if @is_docked() { Vec2.zero() } else { attraction(@at - at, softness) * mass }
+}
+
+// Returns the change in a stone's velocity. The stone pulls back just as hard, so the tug burns
+// fuel to hold its place, and its engines waste more the harder they work.
+pub fn Tug.tow(edit self, stone_at: Vec2, seconds: F32) -> Vec2 {
+  pull = @pull_at(stone_at)
+  effort = pull.length()
+  @fuel = max(@fuel - effort * (1 + effort * 0.25) * seconds / tank, 0)
+  pull * seconds
+}
+
+// Closes in on a goal that is itself moving at `drift`.
+pub fn Tug.fly(edit self, goal: Vec2, drift: Vec2, seconds: F32) {
+  offset = goal - @at
+  wanted = drift + offset.normalize_or_zero() * min(offset.length() * 4, top_speed)
+  @velocity = @velocity.mix(wanted, seconds * 14)
+  @at += @velocity * seconds
+}

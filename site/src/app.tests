@@ -1,0 +1,62 @@
+import test_tabs { BrowserTab, TestColor, css, open_blank_tab, wait }
+
+with test_tabs
+
+// In a window of this size, the first picture has 5 pixels to a unit. The asteroid's center is at
+// (135, 190), and the planet's is at (695, 260).
+fn open_page(width: Int = 875, height: Int = 500) -> BrowserTab {
+  tab = open_blank_tab()
+  tab.add_gpu()
+  tab.resize(width, height)
+  tab.set_frame_rate(10)
+  tab.visit("/")
+  wait(200ms)
+  tab
+}
+
+// Drawing in software is slow, so only the last two frames are drawn.
+fn skip(tab: BrowserTab, time: Duration) {
+  tab.set_gpu_drawing(false)
+  wait(time - 200ms)
+  tab.set_gpu_drawing(true)
+  wait(200ms)
+}
+
+// Whether any pixel within `reach` of a place, to its left or right, has the wanted color.
+fn shows(
+  tab: BrowserTab,
+  x: F64,
+  y: F64,
+  is_wanted: fn(TestColor) -> Bool,
+  reach: Int = 3,
+) -> Bool {
+  for step in -reach..=reach {
+    if is_wanted(tab.color_at(css("canvas"), x + F64(step), y)) { return true }
+  }
+
+  false
+}
+
+fn is_sandy(color: TestColor) -> Bool { color.r > 130 and color.r > color.g > color.b > 70 }
+
+test "the asteroid is drawn against the dark, and again after the GPU is lost" {
+  set_time_limit(180s)
+  tab = open_page()
+  expect shows(tab, 135, 190, is_sandy) and shows(tab, 135, 168, is_sandy)
+  expect not shows(tab, 135, 145, is_sandy)
+  tab.lose_gpu(missing_for: 1s)
+  skip(tab, 2500ms)
+  expect shows(tab, 138, 190, is_sandy)
+}
+
+test "in a tall window, the asteroid comes from the top" {
+  set_time_limit(180s)
+  tab = open_page(width: 500, height: 875)
+  expect shows(tab, 190, 135, is_sandy) and not shows(tab, 135, 190, is_sandy)
+}
+
+test "a browser with no GPU is told so" {
+  tab = open_blank_tab()
+  tab.visit("/")
+  expect tab.is_visible("This page needs WebGPU.")
+}

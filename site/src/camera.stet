@@ -1,0 +1,52 @@
+// The part of space that the window shows. It keeps the planet and the clumps in sight.
+import shading { Camera2d, Vec2, vec2 }
+import ./space/tracks { Track }
+
+// This much is always shown on each side of the planet, and never more than the limit.
+const planet_room: Vec2 = vec2(36, 37)
+const limit: Vec2 = vec2(140, 75)
+
+// There's this much room around a clump, for the tug to work in.
+const towing_room: F32 = 27
+
+// `span` is the least that has to be seen. `aspect` is the window's width over its height.
+pub type Camera { center: Vec2, span: Vec2, pub aspect: F32 = 1.6 }
+
+pub fn Camera.new(tracks: [Track]) -> Camera {
+  var low = planet_room * -1, high = planet_room
+  for track in tracks {
+    if track.clump is none { continue }
+    low = low.min(track.bulk.at - towing_room).max(limit * -1)
+    high = high.max(track.bulk.at + towing_room).min(limit)
+  }
+
+  Camera { center: (low + high) / 2, span: high - low }
+}
+
+pub fn Camera.follow(edit self, tracks: [Track], seconds: F32) {
+  goal = Camera(tracks)
+  @center = @center.mix(goal.center, seconds * 0.7)
+  @span = @span.mix(goal.span, seconds * 0.7)
+}
+
+// In a tall window the picture's axes are swapped, so that the asteroid comes from the top.
+pub fn Camera.is_upright(self) -> Bool { @aspect < 1 }
+
+// Turns a place in the window into one in the picture, or back again. Both run from 0 to 1.
+pub fn Camera.orient(self, uv: Vec2) -> Vec2 {
+  if @is_upright() { vec2(uv.y, uv.x) } else { uv }
+}
+
+pub fn Camera.picture(self) -> Camera2d {
+  wide = max(@aspect, 1 / @aspect)
+  size = vec2(wide, 1) * max(@span.x / wide, @span.y)
+  Camera2d { top_left: @center - size / 2, size }
+}
+
+pub fn Camera.to_space(self, in_window: Vec2) -> Vec2 {
+  @picture().top_left + @orient(in_window) * @picture().size
+}
+
+pub fn Camera.to_window(self, at: Vec2) -> Vec2 {
+  @orient((at - @picture().top_left) / @picture().size)
+}

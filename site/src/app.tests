@@ -49,6 +49,19 @@ test "the asteroid is drawn against the dark, and again after the GPU is lost" {
   expect shows(tab, 138, 190, is_sandy)
 }
 
+fn is_green(color: TestColor) -> Bool { color.g > 110 and color.g > max(color.r, color.b) + 20 }
+fn is_blue(color: TestColor) -> Bool { color.b > 120 and color.b > color.r + 50 }
+fn is_pale(color: TestColor) -> Bool { min(color.r, min(color.g, color.b)) > 140 }
+
+test "the planet has land, sea and air, and the moon is where its orbit puts it" {
+  set_time_limit(180s)
+  tab = open_page()
+  expect shows(tab, 695, 187, is_green)
+  expect shows(tab, 648, 226, is_blue)
+  expect shows(tab, 630, 195, is_blue)
+  expect shows(tab, 771, 452, is_pale) and not shows(tab, 771, 430, is_pale)
+}
+
 test "in a tall window, the asteroid comes from the top" {
   set_time_limit(180s)
   tab = open_page(width: 500, height: 875)

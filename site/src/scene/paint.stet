@@ -16,10 +16,18 @@ pub const starlight: Rgb = rgb(0.07, 0.09, 0.2)
 
 pub fn light_on(normal: Vec3) -> Rgb { starlight + sunlight * saturate(normal.dot(sunward)) }
 
+// The light under the planet's sky, as the sun's height goes from -1 at midnight to 1 at noon.
+// Nights are bright enough to see by.
+pub fn daylight(sun_height: F32) -> Rgb {
+  rgb(0.16, 0.2, 0.45).mix(sunlight, smoothstep(-0.35, 0.45, sun_height))
+}
+
 // Which way a ball faces at this offset from its center, in radii.
 pub fn ball_normal(offset: Vec2) -> Vec3 {
   Vec3.of(offset, sqrt(max(1 - offset.length_squared(), 0)))
 }
+
+pub const tide_color: Rgb = rgb(0.75, 0.5, 1)
 
 // Neither red nor green is here, since those say whether a path hits.
 const clump_colors: [Rgb; _] = [

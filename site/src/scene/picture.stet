@@ -4,7 +4,9 @@ import graphics { Frame, RenderPass, Texture }
 import shading { Rgb, Vec2, black, direction, smoothstep, tanh, transparent, vec2 }
 import ../world { World }
 import ./backdrop
+import ./moons
 import ./paint { Exposure }
+import ./planet
 import ./stones
 
 const glow_samples = 40
@@ -37,6 +39,9 @@ pub fn draw(canvas: HTMLCanvasElement, world: World) {
 
 fn draw_scene(edit pass: RenderPass, world: World, exposure: Exposure) {
   backdrop.draw(edit pass, exposure)
+  moons.draw(edit pass, world.flight.sky(), exposure)
+  planet.draw_air(edit pass)
+  planet.draw_globe(edit pass, exposure)
   stones.draw(edit pass, world, exposure)
 }
 

@@ -22,7 +22,7 @@ pub const all: List<Encounter> = [
     from: vec2(-112, -14),
     velocity: vec2(2.5, 0.3),
     spin: 0.03,
-    moons: [Moon { orbit: 42, phase: 0.35, radius: 3 }],
+    moons: [Moon { orbit: 42, phase: 1.2, radius: 3 }],
   },
 ]
 

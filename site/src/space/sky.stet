@@ -5,6 +5,9 @@ import shading { Vec2, direction, sqrt }
 pub const planet_radius: F32 = 15
 pub const planet_mass: F32 = 70
 
+// How far the planet has turned, in radians.
+pub fn planet_turn(time: F32) -> F32 { time * 0.035 }
+
 // Moons are far denser than the planet, which is why their tides are the dangerous ones.
 const moon_density: F32 = 2.6
 

@@ -2,6 +2,8 @@
 import browser
 import gpu
 import graphics
+import shading { Vec2, vec2 }
+import ./commands
 import ./game
 import ./scene/picture
 
@@ -35,12 +37,20 @@ task play {
   }
 }
 
+fn place_of(event: PointerEvent) -> Vec2 {
+  vec2(F32(event.x / max(event.width, 1.0)), F32(event.y / max(event.height, 1.0)))
+}
+
 view Page() {
-  <main>
+  <main on.keydown={commands.press(event)}>
     <canvas
       role="img"
       aria-label="A heap of stones falls toward a small planet where dinosaurs live."
       on.mount={@screen = element}
+      on.pointerdown={game.point(place_of(event))}
+      on.pointermove={game.drag(place_of(event))}
+      on.pointerup={game.lift()}
+      on.pointercancel={game.lift()}
     ></canvas>
     if @has_gpu == false { <p class="no-gpu" role="alert">"This page needs WebGPU."</p> }
   </main>

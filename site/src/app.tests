@@ -62,6 +62,25 @@ test "the planet has land, sea and air, and the moon is where its orbit puts it"
   expect shows(tab, 771, 452, is_pale) and not shows(tab, 771, 430, is_pale)
 }
 
+fn press(tab: BrowserTab, x: F64, y: F64) {
+  tab.point_at(css("canvas"), x, y)
+  tab.pointer_down()
+  tab.pointer_up()
+}
+
+fn is_yellow(color: TestColor) -> Bool { color.r > 200 and color.g > 160 and color.b < 120 }
+fn is_red(color: TestColor) -> Bool { color.r > 150 and color.r > max(color.g, color.b) + 70 }
+
+test "a press sends the tug from its dock, and the stones that it strains turn red" {
+  set_time_limit(180s)
+  tab = open_page()
+  expect shows(tab, 700, 140, is_yellow)
+  press(tab, 135, 250)
+  skip(tab, 4s)
+  expect shows(tab, 161, 256, is_yellow)
+  expect shows(tab, 158, 222, is_red) and not shows(tab, 158, 190, is_red)
+}
+
 test "in a tall window, the asteroid comes from the top" {
   set_time_limit(180s)
   tab = open_page(width: 500, height: 875)

@@ -1,9 +1,13 @@
 // The page's state, and the ways in which it can change.
+import shading { Vec2 }
 import ./space/encounters
 import ./space/flight { steps_a_second }
 import ./world { World }
 
 pub var world = World(encounters.all[0])
+
+// Where the pointer is being held down, from (0, 0) to (1, 1) across the window.
+var held_at: Vec2? = none
 
 // Steps are all the same length, so a frame usually leaves part of one over for the next.
 var steps_owed = 0.25
@@ -12,6 +16,7 @@ var steps_owed = 0.25
 const longest_frame = 0.1
 
 pub fn advance(seconds: F64) {
+  if @held_at is some(at) { point(at) }
   @steps_owed += min(seconds, longest_frame) * F64(steps_a_second)
   while @steps_owed >= 1 {
     @world.step()
@@ -21,3 +26,31 @@ pub fn advance(seconds: F64) {
 
 // `aspect` is the window's width over its height.
 pub fn resize(aspect: F32) { @world.camera.aspect = aspect }
+
+// ## Steering
+
+pub fn point(in_window: Vec2) {
+  @held_at = in_window
+  send_tug(@world.camera.to_space(in_window))
+}
+
+pub fn drag(in_window: Vec2) {
+  if @held_at is not none { point(in_window) }
+}
+
+pub fn lift() { @held_at = none }
+
+// Moves the tug a little, in a direction across the window. If it's at its dock, it goes to a safe
+// distance on that side of the largest clump.
+pub fn nudge(in_window: Vec2) {
+  way = @world.camera.orient(in_window)
+  if @world.flight.station is not none {
+    send_tug(@world.flight.tug_goal().0 + way)
+  } else if @world.flight.tracks.first()?.bulk is some(largest) {
+    send_tug(largest.at + way * (largest.radius + 11))
+  }
+}
+
+pub fn recall_tug() { @world.flight.recall_tug() }
+
+fn send_tug(to: Vec2) { @world.flight.send_tug(to) }

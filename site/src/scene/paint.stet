@@ -1,5 +1,7 @@
 // The light, colors and shapes that all of the shaders share.
-import shading { Rgb, Vec2, Vec3, noise, random, rgb, saturate, smoothstep, sqrt, vec2, vec3 }
+import shading {
+  Rgb, Rgba, Vec2, Vec3, mix, noise, random, rgb, saturate, smoothstep, sqrt, vec2, vec3,
+}
 import ../rules/census { ClumpId }
 
 // What every shader needs to know about this frame. `pixel` is the width of one, in space.
@@ -8,6 +10,17 @@ pub data Exposure { time: F32, pixel: F32 }
 // How much of a pixel a shape covers, given the distance to its edge, which is negative inside.
 pub fn Exposure.coverage(self, distance: F32) -> F32 {
   smoothstep(@pixel * 0.7, @pixel * -0.7, distance)
+}
+
+// Paints a shape over a premultiplied color.
+pub fn Exposure.lay(self, edit under: Rgba, distance: F32, color: Rgb) {
+  under = under.mix(color.opaque(), @coverage(distance))
+}
+
+// The distance to a stroke with round ends, whose radius changes evenly from one end to the other.
+pub fn limb(at: Vec2, from: Vec2, to: Vec2, from_radius: F32, to_radius: F32) -> F32 {
+  along = saturate((at - from).dot(to - from) / (to - from).length_squared())
+  (at - from.mix(to, along)).length() - mix(from_radius, to_radius, along)
 }
 
 pub const sunward: Vec3 = vec3(-0.56, -0.6, 0.57)

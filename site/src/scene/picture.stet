@@ -4,10 +4,12 @@ import graphics { Frame, RenderPass, Texture }
 import shading { Rgb, Vec2, black, direction, smoothstep, tanh, transparent, vec2 }
 import ../world { World }
 import ./backdrop
+import ./marks { Marks }
 import ./moons
 import ./paint { Exposure }
 import ./planet
 import ./stones
+import ./tugboat
 
 const glow_samples = 40
 
@@ -42,7 +44,12 @@ fn draw_scene(edit pass: RenderPass, world: World, exposure: Exposure) {
   moons.draw(edit pass, world.flight.sky(), exposure)
   planet.draw_air(edit pass)
   planet.draw_globe(edit pass, exposure)
+
+  var guides = Marks {}
+  tugboat.add_marks(edit guides, world.flight)
+  guides.draw(edit pass, exposure)
   stones.draw(edit pass, world, exposure)
+  tugboat.draw(edit pass, world.flight, exposure)
 }
 
 // The mean of the light above a threshold, over a spiral of places that's densest in the middle.

@@ -2,12 +2,15 @@
 import gpu
 import graphics { RenderPass }
 import math { tau }
-import shading { Quad, Rgb, Rgba, Vec2, Vec3, direction, gray, noise, random, smoothstep }
+import shading { Quad, Rgb, Rgba, Vec2, Vec3, direction, gray, noise, random, rgb, smoothstep }
 import ../space/heap { Stone }
 import ../world { World }
 import ./paint { Exposure, clump_color, dice, light_on }
 
 const facets = 7
+
+// Stones turn this color when they're about to be pulled off.
+const strained: Rgb = rgb(3, 0.15, 0.04)
 
 data Rock { at: Vec2, radius: F32, angle: F32, seed: u32, color: Rgb }
 
@@ -23,8 +26,12 @@ fn Rock.new(stone: Stone, tint: Rgb) -> Rock {
 }
 
 pub fn draw(edit pass: RenderPass, world: World, exposure: Exposure) {
-  entries = world.flight.census.entries
-  rocks = world.flight.stones.map(stone => Rock(stone, clump_color(entries[stone.id].clump())))
+  flight = world.flight
+  rocks = flight.stones.map(stone => {
+    tint = clump_color(flight.census.entries[stone.id].clump())
+    Rock(stone, tint.mix(strained, smoothstep(0.7, 1.6, flight.strain_on(stone))))
+  })
+
   pass.draw_quads(
     gpu.Buffer.of(rocks),
     :alpha,

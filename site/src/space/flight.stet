@@ -15,6 +15,9 @@ pub const step_seconds: F32 = 1 / F32(steps_a_second)
 // Stones that are caught in orbit might never come down, so a pass ends after this long.
 const most_steps = 100 * steps_a_second
 
+// This was found by towing the asteroid from various distances.
+const breaking_tide: F32 = 0.075
+
 // The tug never parks nearer than this to its clump.
 const least_gap: F32 = 3
 
@@ -50,6 +53,16 @@ pub fn Flight.is_over(self) -> Bool { @stones.is_empty() or @steps >= most_steps
 
 pub fn Flight.track_of(self, clump: ClumpId) -> read Track? {
   @tracks.first_where(track => track.clump == clump)
+}
+
+// How hard a stone is being drawn away from the middle of its clump, by the tug and the tides. The
+// whole asteroid starts to shed stones if this stays above about 1.
+pub fn Flight.strain_on(self, stone: Stone) -> F32 {
+  clump = @census.entries[stone.id].clump() else return 0
+  track = @track_of(clump) else return 0
+  (center, now) = (track.bulk.at, @sky())
+  tide = now.pull_at(stone.at) - now.pull_at(center) + @tug.pull_at(stone.at) - @tug.pull_at(center)
+  max(tide.dot((stone.at - center).normalize_or_zero()), 0) / breaking_tide
 }
 
 // ## The tug

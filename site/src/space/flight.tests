@@ -72,3 +72,11 @@ test "the tug goes home when it's recalled, or its fuel is gone" {
   drained.run_for(1)
   expect drained.tug.is_docked() and drained.tug.fuel == 0
 }
+
+test "strain passes 1 under a hard pull, and not under a gentle one" {
+  var hard = towed_from(13), gentle = towed_from(18)
+  hard.run_for(4)
+  gentle.run_for(4)
+  expect hard.stones.any(stone => hard.strain_on(stone) > 1)
+  expect gentle.stones.all(stone => gentle.strain_on(stone) < 1)
+}

@@ -1,0 +1,27 @@
+// What the keys do.
+import shading { vec2 }
+import widgets/shortcuts { Command, Listener }
+import ./game
+
+pub type Order = up | down | left | right | recall
+
+pub const all: List<Command<Order>> = [
+  Command { id: :up, label: "Move the tug up", keys: "up" },
+  Command { id: :down, label: "Move the tug down", keys: "down" },
+  Command { id: :left, label: "Move the tug left", keys: "left" },
+  Command { id: :right, label: "Move the tug right", keys: "right" },
+  Command { id: :recall, label: "Let go", keys: "x" },
+]
+
+var listener = Listener()
+
+pub fn press(event: KeyEvent) {
+  order = @listener.press(event, all) else return
+  match order {
+    :up => game.nudge(vec2(0, -1))
+    :down => game.nudge(vec2(0, 1))
+    :left => game.nudge(vec2(-1, 0))
+    :right => game.nudge(vec2(1, 0))
+    :recall => game.recall_tug()
+  }
+}

@@ -81,6 +81,20 @@ test "a press sends the tug from its dock, and the stones that it strains turn r
   expect shows(tab, 158, 222, is_red) and not shows(tab, 158, 190, is_red)
 }
 
+fn is_orange(color: TestColor) -> Bool { color.r > 160 and color.r - 30 > color.g > color.b + 30 }
+fn is_lemon(color: TestColor) -> Bool { color.g > 90 and color.g > max(color.r - 20, color.b + 25) }
+
+test "each clump has its own color, a trail, and a forecast whose color says how it ends" {
+  set_time_limit(180s)
+  tab = open_page()
+  expect shows(tab, 400, 222, is_red)
+  press(tab, 135, 145)
+  skip(tab, 30s)
+  expect shows(tab, 320, 175, is_sandy) and shows(tab, 400, 159, is_orange)
+  expect shows(tab, 336, 68, is_lemon) and shows(tab, 560, 35, is_green)
+  expect shows(tab, 260, 77, is_lemon)
+}
+
 test "in a tall window, the asteroid comes from the top" {
   set_time_limit(180s)
   tab = open_page(width: 500, height: 875)

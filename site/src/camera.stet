@@ -14,8 +14,9 @@ pub type Camera { center: Vec2, span: Vec2, pub aspect: F32 = 1.6 }
 
 pub fn Camera.new(tracks: [Track]) -> Camera {
   var low = planet_room * -1, high = planet_room
-  for track in tracks {
-    if track.clump is none { continue }
+  for rank, track in tracks {
+    // A fragment that's going to miss isn't worth zooming out for.
+    if track.clump is none or (rank > 0 and track.forecast.outlook == :misses) { continue }
     low = low.min(track.bulk.at - towing_room).max(limit * -1)
     high = high.max(track.bulk.at + towing_room).min(limit)
   }

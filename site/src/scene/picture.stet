@@ -7,6 +7,7 @@ import ./backdrop
 import ./marks { Marks }
 import ./moons
 import ./paint { Exposure }
+import ./paths
 import ./planet
 import ./stones
 import ./tugboat
@@ -46,6 +47,7 @@ fn draw_scene(edit pass: RenderPass, world: World, exposure: Exposure) {
   planet.draw_globe(edit pass, exposure)
 
   var guides = Marks {}
+  paths.add_marks(edit guides, world)
   tugboat.add_marks(edit guides, world.flight)
   guides.draw(edit pass, exposure)
   stones.draw(edit pass, world, exposure)

@@ -95,6 +95,17 @@ test "each clump has its own color, a trail, and a forecast whose color says how
   expect shows(tab, 260, 77, is_lemon)
 }
 
+fn is_purple(color: TestColor) -> Bool { color.b > 170 and color.b > color.r > color.g + 25 }
+
+test "dinosaurs of each color stand around the rim, among the trees" {
+  set_time_limit(180s)
+  tab = open_page()
+  expect shows(tab, 780, 260, is_purple)
+  expect shows(tab, 767, 302, is_red)
+  expect shows(tab, 736, 331, is_orange)
+  expect shows(tab, 695, 341, color => color.r < 60 and color.g > 110)
+}
+
 test "in a tall window, the asteroid comes from the top" {
   set_time_limit(180s)
   tab = open_page(width: 500, height: 875)

@@ -1,6 +1,6 @@
 // The dinosaurs, who graze, watch the sky, run from what's coming, and cheer when it's gone.
 import math { tau }
-import shading { mix, noise, random, sign, smoothstep, vec2 }
+import shading { mix, noise, sign, smoothstep, vec2 }
 import ../space/flight { Flight }
 import ../space/sky { planet_radius }
 import ./land { arc, longitude_under }
@@ -44,8 +44,8 @@ pub type Herd { pub readonly dinosaurs: List<Dinosaur> }
 pub fn Herd.new() -> Herd {
   dinosaurs = List.filled_by(head_count, k => Dinosaur {
     species: Species.all[k % Species.all.size],
-    size: 2.6 - F32(k) * 0.09,
-    longitude: (F32(k * 7) + random(k) * 0.3) * tau / F32(head_count),
+    size: 2.9 - F32(k * 7 % head_count) * 0.08,
+    longitude: F32(k) * tau / F32(head_count),
   })
 
   Herd { dinosaurs }
@@ -63,6 +63,18 @@ pub fn Herd.step(edit self, mood: Mood, time: F32, seconds: F32) {
   for edit dinosaur in @dinosaurs {
     if dinosaur.is_alive { dinosaur.step(mood, time, seconds) }
   }
+
+  shoves = @dinosaurs.map(dinosaur => @dinosaurs.sum(other => dinosaur.shove_from(other)))
+  for k, shove in shoves { @dinosaurs[k].longitude += shove * seconds }
+}
+
+fn Dinosaur.is_walking(self) -> Bool { @is_alive and @species != :pterosaur }
+
+// Neighbors edge apart, so that a crowd doesn't pile up on one spot.
+fn Dinosaur.shove_from(self, other: Dinosaur) -> F32 {
+  if not @is_walking() or not other.is_walking() { return 0 }
+  apart = arc(other.longitude, @longitude)
+  sign(apart) * smoothstep(0.36, 0.05, apart.abs()) * 0.5
 }
 
 fn Dinosaur.step(edit self, mood: Mood, time: F32, seconds: F32) {
@@ -80,9 +92,9 @@ fn Dinosaur.step(edit self, mood: Mood, time: F32, seconds: F32) {
 fn Dinosaur.pace(self, mood: Mood, whim: F32) -> F32 {
   if @species == :pterosaur { return @size }
   if mood is :fleeing(danger) {
-    // Some feel safe sooner than others, so they don't all end up on one spot.
+    // Those in front slow down gradually, or they would block those behind.
     away = arc(danger, @longitude)
-    return if away.abs() < 4.6 - @size * 1.1 { sign(away) * 2 } else { 0 }
+    return (if away < 0 { -2 } else { 2 }) * smoothstep(2.7, 1.9, away.abs())
   }
 
   sign(whim) * smoothstep(0.25, 0.5, whim.abs()) * 0.55

@@ -5,7 +5,7 @@ test "they run away from the danger, by the short way round" {
   var herd = Herd()
   danger: F32 = each(0.0, 3.0, -9.0)
   for step in 0..900 { herd.step(:fleeing(danger), F32(step) / 60, 1.0 / 60.0) }
-  walkers = herd.dinosaurs.filter(dinosaur => dinosaur.species != :pterosaur)
+  walkers = herd.dinosaurs.filter(dinosaur => dinosaur.is_walking())
   expect walkers.all(walker => arc(danger, walker.longitude).abs() > 1.5)
 }
 

@@ -12,7 +12,9 @@ pub data Plot { longitude: F32, char: F32 = 0, heat: F32 = 0 }
 pub type Land { pub readonly plots: List<Plot>, pub readonly strikes: Int = 0 }
 
 pub fn Land.new() -> Land {
-  Land { plots: List.filled_by(plot_count, k => Plot { longitude: F32(k) * tau / F32(plot_count) }) }
+  Land {
+    plots: List.filled_by(plot_count, k => Plot { longitude: F32(k) * tau / F32(plot_count) }),
+  }
 }
 
 pub fn longitude_under(at: Vec2, time: F32) -> F32 { at.y.atan2(at.x) - planet_turn(time) }

@@ -3,6 +3,7 @@ import shading {
   Rgb, Rgba, Vec2, Vec3, mix, noise, random, rgb, saturate, smoothstep, sqrt, vec2, vec3,
 }
 import ../rules/census { ClumpId }
+import ../space/sky { planet_radius }
 
 // What every shader needs to know about this frame. `pixel` is the width of one, in space.
 pub data Exposure { time: F32, pixel: F32 }
@@ -34,6 +35,10 @@ pub fn light_on(normal: Vec3) -> Rgb { starlight + sunlight * saturate(normal.do
 pub fn daylight(sun_height: F32) -> Rgb {
   rgb(0.16, 0.2, 0.45).mix(sunlight, smoothstep(-0.35, 0.45, sun_height))
 }
+
+// A place in space, as seen by something that stands on the planet with this direction for up. x is
+// along the ground, and y is the height above it.
+pub fn on_rim(at: Vec2, up: Vec2) -> Vec2 { vec2(up.cross(at), at.length() - planet_radius) }
 
 // Which way a ball faces at this offset from its center, in radii.
 pub fn ball_normal(offset: Vec2) -> Vec3 {

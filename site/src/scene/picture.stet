@@ -4,6 +4,8 @@ import graphics { Frame, RenderPass, Texture }
 import shading { Rgb, Vec2, black, direction, smoothstep, tanh, transparent, vec2 }
 import ../world { World }
 import ./backdrop
+import ./dinosaurs
+import ./forest
 import ./marks { Marks }
 import ./moons
 import ./paint { Exposure }
@@ -44,7 +46,9 @@ fn draw_scene(edit pass: RenderPass, world: World, exposure: Exposure) {
   backdrop.draw(edit pass, exposure)
   moons.draw(edit pass, world.flight.sky(), exposure)
   planet.draw_air(edit pass)
+  forest.draw(edit pass, world.land, exposure)
   planet.draw_globe(edit pass, exposure)
+  dinosaurs.draw(edit pass, world.herd, exposure)
 
   var guides = Marks {}
   paths.add_marks(edit guides, world)

@@ -106,6 +106,18 @@ test "dinosaurs of each color stand around the rim, among the trees" {
   expect shows(tab, 695, 341, color => color.r < 60 and color.g > 110)
 }
 
+test "a strike flashes, throws sparks, and leaves a burnt planet with bones on it" {
+  set_time_limit(180s)
+  tab = open_page()
+  skip(tab, 35s)
+  expect shows(tab, 362, 245, color => color.r > 245 and color.g > 245)
+  expect shows(tab, 315, 262, is_orange, reach: 10)
+  skip(tab, 6s)
+  expect shows(tab, 385, 192, is_orange, reach: 10)
+  expect not shows(tab, 500, 250, is_blue)
+  expect shows(tab, 336, 268, color => is_pale(color) and color.b < color.r, reach: 6)
+}
+
 test "in a tall window, the asteroid comes from the top" {
   set_time_limit(180s)
   tab = open_page(width: 500, height: 875)

@@ -3,10 +3,18 @@ import ./camera { Camera }
 import ./life/herd { Herd, Mood }
 import ./life/land { Land, longitude_under }
 import ./space/encounters { Encounter }
-import ./space/flight { Flight, step_seconds }
+import ./space/flight { Event, Flight, step_seconds }
 import ./space/trails { Trails }
+import ./space/wake { Wake }
 
-pub data World { flight: Flight, camera: Camera, trails: Trails, land: Land, herd: Herd }
+pub data World {
+  flight: Flight,
+  camera: Camera,
+  trails: Trails,
+  land: Land,
+  herd: Herd,
+  wake: Wake = Wake {},
+}
 
 pub fn World.new(encounter: Encounter) -> World {
   flight = Flight(encounter)
@@ -14,15 +22,23 @@ pub fn World.new(encounter: Encounter) -> World {
 }
 
 pub fn World.step(edit self) {
-  for event in @flight.step() {
-    if event is :landed(stone, body) and body.ground == :planet {
-      longitude = longitude_under(stone.at, @flight.time())
-      @herd.burn(longitude, @land.strike(longitude))
-    }
-  }
-
+  for event in @flight.step() { @witness(event) }
+  @wake.step(step_seconds)
   @land.cool(step_seconds)
   @herd.step(Mood.of(@flight), @flight.time(), step_seconds)
   @trails.extend(@flight)
   @camera.follow(@flight.tracks, step_seconds)
+}
+
+fn World.witness(edit self, event: Event) {
+  match event {
+    :escaped(stone) => @wake.see_off(stone)
+    :landed(stone, body) => {
+      @wake.burst(stone, body)
+      if body.ground == :planet {
+        longitude = longitude_under(stone.at, @flight.time())
+        @herd.burn(longitude, @land.strike(longitude))
+      }
+    }
+  }
 }

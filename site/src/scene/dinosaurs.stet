@@ -67,7 +67,8 @@ fn living_at(place: Vec2, dinosaur: Dinosaur, exposure: Exposure) -> Rgba {
 
 fn fossil_at(at: Vec2, exposure: Exposure) -> Rgba {
   var color = transparent
-  exposure.lay(edit color, anatomy.bones(at) - 0.04, gray(0.02))
-  exposure.lay(edit color, anatomy.bones(at), ivory)
+  bones = anatomy.bones(at / 0.75) * 0.75
+  exposure.lay(edit color, bones - 0.04, gray(0.02))
+  exposure.lay(edit color, bones, ivory)
   color
 }

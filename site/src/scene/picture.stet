@@ -5,6 +5,7 @@ import shading { Rgb, Vec2, black, direction, smoothstep, tanh, transparent, vec
 import ../world { World }
 import ./backdrop
 import ./dinosaurs
+import ./fire
 import ./forest
 import ./marks { Marks }
 import ./moons
@@ -45,9 +46,9 @@ pub fn draw(canvas: HTMLCanvasElement, world: World) {
 fn draw_scene(edit pass: RenderPass, world: World, exposure: Exposure) {
   backdrop.draw(edit pass, exposure)
   moons.draw(edit pass, world.flight.sky(), exposure)
-  planet.draw_air(edit pass)
+  planet.draw_air(edit pass, world.land)
   forest.draw(edit pass, world.land, exposure)
-  planet.draw_globe(edit pass, exposure)
+  planet.draw_globe(edit pass, world.land, exposure)
   dinosaurs.draw(edit pass, world.herd, exposure)
 
   var guides = Marks {}
@@ -55,6 +56,10 @@ fn draw_scene(edit pass: RenderPass, world: World, exposure: Exposure) {
   tugboat.add_marks(edit guides, world.flight)
   guides.draw(edit pass, exposure)
   stones.draw(edit pass, world, exposure)
+
+  var flames = Marks {}
+  fire.add_marks(edit flames, world)
+  flames.draw(edit pass, exposure)
   tugboat.draw(edit pass, world.flight, exposure)
 }
 

@@ -77,8 +77,8 @@ test "a press sends the tug from its dock, and the stones that it strains turn r
   expect shows(tab, 700, 140, is_yellow)
   press(tab, 135, 250)
   skip(tab, 4s)
-  expect shows(tab, 161, 256, is_yellow)
-  expect shows(tab, 158, 222, is_red) and not shows(tab, 158, 190, is_red)
+  expect shows(tab, 160, 252, is_yellow)
+  expect shows(tab, 157, 218, is_red) and not shows(tab, 158, 190, is_red)
 }
 
 fn is_orange(color: TestColor) -> Bool { color.r > 160 and color.r - 30 > color.g > color.b + 30 }
@@ -87,12 +87,12 @@ fn is_lemon(color: TestColor) -> Bool { color.g > 90 and color.g > max(color.r -
 test "each clump has its own color, a trail, and a forecast whose color says how it ends" {
   set_time_limit(180s)
   tab = open_page()
-  expect shows(tab, 400, 222, is_red)
+  expect shows(tab, 400, 198, is_red)
   press(tab, 135, 145)
   skip(tab, 30s)
-  expect shows(tab, 320, 175, is_sandy) and shows(tab, 400, 159, is_orange)
-  expect shows(tab, 336, 68, is_lemon) and shows(tab, 560, 35, is_green)
-  expect shows(tab, 260, 77, is_lemon)
+  expect shows(tab, 310, 155, is_sandy) and shows(tab, 460, 129, is_green)
+  expect shows(tab, 324, 52, is_lemon) and shows(tab, 440, 19, is_green)
+  expect shows(tab, 260, 74, is_lemon)
 }
 
 fn is_purple(color: TestColor) -> Bool { color.b > 170 and color.b > color.r > color.g + 25 }
@@ -109,13 +109,12 @@ test "dinosaurs of each color stand around the rim, among the trees" {
 test "a strike flashes, throws sparks, and leaves a burnt planet with bones on it" {
   set_time_limit(180s)
   tab = open_page()
-  skip(tab, 35s)
-  expect shows(tab, 362, 245, color => color.r > 245 and color.g > 245)
-  expect shows(tab, 315, 262, is_orange, reach: 10)
-  skip(tab, 6s)
-  expect shows(tab, 385, 192, is_orange, reach: 10)
-  expect not shows(tab, 500, 250, is_blue)
-  expect shows(tab, 336, 268, color => is_pale(color) and color.b < color.r, reach: 6)
+  skip(tab, 39s)
+  expect shows(tab, 370, 185, color => color.r > 245 and color.g > 245)
+  expect shows(tab, 325, 205, is_orange, reach: 10)
+  expect shows(tab, 420, 271, is_orange)
+  expect not shows(tab, 520, 250, is_blue)
+  expect shows(tab, 464, 354, color => is_pale(color) and color.b < color.r, reach: 6)
 }
 
 test "in a tall window, the asteroid comes from the top" {

@@ -13,7 +13,7 @@ pub type Mood = calm | fleeing(longitude: F32) | cheering
 
 // They run from the first stones that will come down soon, and cheer once all have gone by.
 pub fn Mood.of(flight: Flight) -> Mood {
-  if flight.is_over() { return :cheering }
+  if flight.is_over { return :cheering }
   threats = flight.tracks.filter(track => track.forecast.outlook.is_threat())
   if threats.min_by(track => track.bulk.at.length()) is some(nearest) {
     if nearest.bulk.at.length() > 60 { return :calm }

@@ -23,5 +23,6 @@ test "they're calm while the asteroid is far off, and flee when it's near" {
   var flight = Flight(encounters.all[0])
   expect Mood.of(flight) == :calm
   for _ in 0..25 * 60 { flight.step() }
-  expect Mood.of(flight) is :fleeing(from) and land.zenith(from, flight.time()).x < -0.9
+  expect Mood.of(flight) is :fleeing(from)
+    and (land.zenith(from, flight.time()) - vec2(-0.83, -0.55)).length() < 0.05
 }

@@ -12,8 +12,11 @@ import ./tug { Tug, dock }
 pub const steps_a_second = 60
 pub const step_seconds: F32 = 1 / F32(steps_a_second)
 
-// Stones that are caught in orbit might never come down, so a pass ends after this long.
-const most_steps = 100 * steps_a_second
+// Stones that are caught in orbit might never come down, so a pass is called off in the end. That's
+// sooner if only a few harmless stragglers are left.
+const most_seconds: F32 = 100
+const straggler_seconds: F32 = 60
+const most_stragglers = 30
 
 // This was found by towing the asteroid from various distances.
 const breaking_tide: F32 = 0.075
@@ -34,8 +37,9 @@ pub type Flight {
   pub readonly census: Census,
   pub readonly tracks: List<Track>,
   pub readonly tug: Tug = Tug {},
-  pub readonly station: Station? = none,
+  pub station: Station? = none,
   pub readonly steps: Int = 0,
+  pub readonly is_over: Bool = false,
 }
 
 pub fn Flight.new(encounter: Encounter) -> Flight {
@@ -49,7 +53,10 @@ pub fn Flight.time(self) -> F32 { F32(@steps) * step_seconds }
 
 pub fn Flight.sky(self) -> Sky { Sky(@moons, @time()) }
 
-pub fn Flight.is_over(self) -> Bool { @stones.is_empty() or @steps >= most_steps }
+// How many stones are in clumps, or are loose, on paths that would touch the planet.
+pub fn Flight.threat(self) -> Int {
+  @tracks.sum(track => if track.forecast.outlook.is_threat() { Int(track.stone_count) } else { 0 })
+}
 
 pub fn Flight.track_of(self, clump: ClumpId) -> read Track? {
   @tracks.first_where(track => track.clump == clump)
@@ -66,6 +73,8 @@ pub fn Flight.strain_on(self, stone: Stone) -> F32 {
 }
 
 // ## The tug
+
+pub fn Flight.can_tow(self) -> Bool { @tug.fuel > 0 and not @is_over }
 
 // Sends the tug to a place, from where it keeps pace with the nearest clump.
 pub fn Flight.send_tug(edit self, to: Vec2) {
@@ -99,19 +108,26 @@ pub fn Flight.tug_goal(self) -> (Vec2, Vec2) {
 
 // ## Moving on
 
-// Once the pass is over, the moons and the tug still move, but the tally is final.
+// Everything goes on moving once the pass is over, but the tug stays at home.
 pub fn Flight.step(edit self) -> ignorable List<Event> {
-  if @tug.fuel == 0 or @is_over() { @station = none }
+  if not @can_tow() { @station = none }
   (goal, drift) = @tug_goal()
   @tug.fly(goal, drift, step_seconds)
   @steps += 1
-  if @is_over() { return [] }
 
   @move_stones()
   var events = @land_stones()
-  if @steps % (steps_a_second / surveys_a_second) == 0 or @stones.is_empty() { events += @survey() }
+  if @steps % (steps_a_second / surveys_a_second) == 0 or @stones.is_empty() {
+    events += @survey()
+    @is_over = @is_over or @has_run_its_course()
+  }
 
   events
+}
+
+fn Flight.has_run_its_course(self) -> Bool {
+  is_quiet = @stones.size <= most_stragglers and @threat() == 0
+  @stones.is_empty() or @time() >= (if is_quiet { straggler_seconds } else { most_seconds })
 }
 
 fn Flight.move_stones(edit self) {

@@ -1,8 +1,8 @@
-fn first_flight() -> Flight { Flight(encounters.all[0]) }
+const head_on: Encounter = Encounter { ..encounters.all[0], velocity: vec2(2.5, 0.3) }
 
 // The tug goes this far above the asteroid's center, which is about 6 below its top.
 fn towed_from(height: F32) -> Flight {
-  var flight = first_flight()
+  var flight = Flight(head_on)
   flight.send_tug(flight.tracks[0].bulk.at - vec2(0, height))
   flight
 }
@@ -12,13 +12,13 @@ fn Flight.run_for(edit self, seconds: Int) {
 }
 
 fn Flight.finish(edit self) {
-  while not @is_over() { @step() }
+  while not @is_over { @step() }
 }
 
 fn Flight.clump_count(self) -> Int { @tracks.count(track => track.clump is not none) }
 
 test "left alone, the whole asteroid lands, about when its forecast said" {
-  var flight = first_flight()
+  var flight = Flight(head_on)
   forecast = copy flight.tracks[0].forecast
   expect forecast.outlook == :hits
   flight.finish()
@@ -44,7 +44,7 @@ test "a hard pull draws it into a string of clumps, and leaves the tail on cours
 
 test "a close pass by a moon tears it apart, with no help from the tug" {
   moons: List<Moon> = [Moon { orbit: 50, phase: 2.3, radius: 4 }]
-  var flight = Flight(Encounter { ..encounters.all[0], moons })
+  var flight = Flight(Encounter { ..head_on, moons })
   flight.finish()
   expect flight.census.clumps.size >= 3
 }

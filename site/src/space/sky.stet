@@ -63,7 +63,7 @@ pub fn Sky.is_in_tide(self, at: Vec2) -> Bool {
   @bodies.any(body => body.ground == :moon and (body.at - at).length() < body.tidal_reach())
 }
 
-// Things that leave at escape speed are counted as gone from this far out, beyond every moon.
+// Things that leave at escape speed are counted as gone from this far out.
 const escape_distance: F32 = 56
 
 // Anything that gets this far away is gone, however slowly it's moving.

@@ -15,7 +15,7 @@ pub type Trails { pub readonly of_clump: Map<ClumpId, List<Vec2>> }
 pub fn Trails.new() -> Trails { Trails { of_clump: Map() } }
 
 pub fn Trails.extend(edit self, flight: Flight) {
-  if flight.is_over() or flight.steps % (steps_a_second / points_a_second) != 0 { return }
+  if flight.is_over or flight.steps % (steps_a_second / points_a_second) != 0 { return }
   for track in flight.tracks {
     clump = track.clump else continue
     if not @of_clump.has(clump) {

@@ -4,7 +4,7 @@ import ./encounters
 test "a fragment's trail begins on its parent's, and ends where it is now" {
   var flight = Flight(encounters.all[0]), trails = Trails()
   flight.send_tug(flight.tracks[0].bulk.at - vec2(0, 9))
-  while trails.of_clump.size < 2 and not flight.is_over() {
+  while trails.of_clump.size < 2 and not flight.is_over {
     flight.step()
     trails.extend(flight)
   }

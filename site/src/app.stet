@@ -5,6 +5,8 @@ import graphics
 import shading { Vec2, vec2 }
 import ./commands
 import ./game
+import ./panels/family { FamilyTree, NameTags }
+import ./panels/gauges { Counts, Dials }
 import ./scene/picture
 
 var screen: HTMLCanvasElement? = none
@@ -42,7 +44,7 @@ fn place_of(event: PointerEvent) -> Vec2 {
 }
 
 view Page() {
-  <main on.keydown={commands.press(event)}>
+  <main class="dark" on.keydown={commands.press(event)}>
     <canvas
       role="img"
       aria-label="A heap of stones falls toward a small planet where dinosaurs live."
@@ -52,6 +54,10 @@ view Page() {
       on.pointerup={game.lift()}
       on.pointercancel={game.lift()}
     ></canvas>
+    <NameTags/>
+    <Counts/>
+    <FamilyTree/>
+    <section class="panel console"><Dials/></section>
     if @has_gpu == false { <p class="no-gpu" role="alert">"This page needs WebGPU."</p> }
   </main>
 }

@@ -117,6 +117,27 @@ test "a strike flashes, throws sparks, and leaves a burnt planet with bones on i
   expect shows(tab, 464, 354, color => is_pale(color) and color.b < color.r, reach: 6)
 }
 
+test "the panels count the stones, and list each clump under its parent" {
+  set_time_limit(180s)
+  tab = open_page()
+  expect tab.texts(css(".counts dd")) == ["180", "0", "0"]
+  expect tab.texts(css(".story .news")) == ["hits in 38 s"]
+  tag = tab.bounding_box(css(".tag"))
+  expect (tag.x + tag.width / 2 - 135).abs() < 4 and 220 < tag.y < 235
+
+  press(tab, 135, 145)
+  skip(tab, 26s)
+  expect tab.texts(css(".story b")) == ["Chicxulub", "Flint", "Jasper", "Amber"]
+  expect tab.texts(css("[aria-level='2'] .story b")) == ["Flint", "Jasper", "Amber"]
+  expect tab.texts(css(".story .news")) == ["will miss", "escaped", "will miss", "will miss"]
+
+  // The clumps and the loose stone make the 167 in flight, and Flint's 13 bring that to 180.
+  expect tab.texts(css(".story .stones")) == ["117", "7", "42"]
+  expect tab.is_visible("and 1 loose stone")
+  expect tab.texts(css(".counts dd")) == ["167", "0", "13"]
+  expect tab.attribute(css("#fuel"), "value") == "0.00"
+}
+
 test "in a tall window, the asteroid comes from the top" {
   set_time_limit(180s)
   tab = open_page(width: 500, height: 875)

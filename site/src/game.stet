@@ -6,6 +6,8 @@ import ./world { World }
 
 pub var world = World(encounters.all[0])
 
+pub live strain = @world.flight.worst_strain()
+
 // Where the pointer is being held down, from (0, 0) to (1, 1) across the window.
 var held_at: Vec2? = none
 

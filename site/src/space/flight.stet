@@ -72,6 +72,8 @@ pub fn Flight.strain_on(self, stone: Stone) -> F32 {
   max(tide.dot((stone.at - center).normalize_or_zero()), 0) / breaking_tide
 }
 
+pub fn Flight.worst_strain(self) -> F32 { @stones.map(stone => @strain_on(stone)).max() else 0 }
+
 // ## The tug
 
 pub fn Flight.can_tow(self) -> Bool { @tug.fuel > 0 and not @is_over }

@@ -1,0 +1,46 @@
+// The running count of stones and dinosaurs, and the tug's two dials.
+import ../game
+import ../life/herd { head_count }
+
+pub view Counts() {
+  live tally = game.world.flight.census.tally()
+
+  <section class="panel counts">
+    <h2>
+      "{game.world.flight.census.original} stones"
+      <small>"{game.world.herd.survivors()} of {head_count} dinosaurs"</small>
+    </h2>
+    <div class="shares" aria-hidden="true">
+      <div class="flying" style.flex-grow="{@tally.flying}"></div>
+      <div class="landed" style.flex-grow="{@tally.landed}"></div>
+      <div class="escaped" style.flex-grow="{@tally.escaped}"></div>
+    </div>
+    <dl>
+      <div class="flying"><dt>"in flight"</dt><dd>"{@tally.flying}"</dd></div>
+      <div class="landed"><dt>"landed"</dt><dd>"{@tally.landed}"</dd></div>
+      <div class="escaped"><dt>"escaped"</dt><dd>"{@tally.escaped}"</dd></div>
+    </dl>
+  </section>
+}
+
+pub view Dials() {
+  <div class="dials">
+    <label for="fuel">"Fuel"</label>
+    <meter
+      id="fuel"
+      low="0.15"
+      high="0.35"
+      optimum="1"
+      value="{game.world.flight.tug.fuel.to_fixed(2)}"
+    ></meter>
+    <label for="strain">"Strain"</label>
+    <meter
+      id="strain"
+      max="1.4"
+      low="0.75"
+      high="1"
+      optimum="0"
+      value="{game.strain.to_fixed(2)}"
+    ></meter>
+  </div>
+}

@@ -1,0 +1,63 @@
+// Each clump's story, in words.
+import ../rules/census { ClumpId }
+import ../rules/watch { surveys_a_second }
+import ../space/flight { Flight }
+import ../space/forecast { Forecast }
+
+const names: List<Text> = [
+  "Chicxulub", "Flint", "Jasper", "Amber", "Slate", "Beryl", "Coral", "Onyx", "Garnet", "Topaz",
+  "Mica", "Opal", "Shale", "Gneiss", "Pumice", "Basalt",
+]
+
+pub fn name_of(clump: ClumpId) -> Text {
+  (name, round) = (names[clump % names.size], clump / names.size)
+  if round == 0 { name } else { "{name} {round + 1}" }
+}
+
+// `news` is its forecast, or what became of it.
+pub data Story {
+  key id: ClumpId,
+  parent: ClumpId?,
+  born_second: Int,
+  flying: Int,
+  news: Text,
+  is_threat: Bool,
+}
+
+pub fn stories(flight: Flight) -> List<Story> {
+  List.filled_by(flight.census.clumps.size, id => {
+    (clump, forecast) = (flight.census.clumps[id], flight.track_of(id)?.forecast)
+    Story {
+      id,
+      parent: clump.parent,
+      born_second: clump.born / surveys_a_second,
+      flying: flight.census.members(id).size,
+      news: forecast.map(describe) else ending_of(flight, id),
+      is_threat: forecast is some(ahead) and ahead.outlook.is_threat(),
+    }
+  })
+}
+
+fn describe(forecast: Forecast) -> Text {
+  match forecast.outlook {
+    :hits => "hits in {forecast.seconds().ceil().to_fixed(0)} s"
+    :grazes => "will graze"
+    :hits_moon => "will hit a moon"
+    :orbits => "in orbit"
+    :misses if forecast.meets_tide => "will miss, via a tide"
+    :misses => "will miss"
+  }
+}
+
+fn ending_of(flight: Flight, id: ClumpId) -> Text {
+  if flight.census.clumps[id].joined is some(other) { return "joined {name_of(other)}" }
+  last_stones = flight.census.entries.filter(entry => entry.family == id and not entry.is_loose)
+  escaped = last_stones.count(entry => entry.fate == :escaped)
+  if escaped == 0 {
+    "landed"
+  } else if escaped == last_stones.size {
+    "escaped"
+  } else {
+    "partly landed"
+  }
+}

@@ -45,8 +45,9 @@ canvas { position: fixed; inset: 0; width: 100%; height: 100%; touch-action: non
 .story .threat { color: var(--landed); }
 .story.gone .news { color: var(--dim); }
 
+.tags { position: fixed; inset: 0; overflow: hidden; pointer-events: none; }
 .tag {
-  position: fixed;
+  position: absolute;
   translate: -50% 0.2rem;
   padding: 0 0.4rem;
   border-radius: 1rem;
@@ -62,3 +63,56 @@ canvas { position: fixed; inset: 0; width: 100%; height: 100%; touch-action: non
 .dials { display: grid; grid-template-columns: auto 1fr auto 1fr; gap: 0.5rem; align-items: center; }
 .dials label { color: var(--dim); font-size: 0.78rem; }
 .dials meter { width: 100%; min-width: 4rem; }
+.buttons { display: flex; gap: 0.3rem; justify-content: space-between; }
+.buttons [aria-pressed="true"] { background: #5fb8ff38; box-shadow: inset 0 0 0 1px #5fb8ff; }
+
+/* The tug often works under the heading, so presses go through it. */
+.heading {
+  position: fixed;
+  top: var(--edge);
+  left: var(--edge);
+  right: 18rem;
+  display: flex;
+  flex-wrap: wrap;
+  gap: 0.2rem 1rem;
+  align-items: center;
+  text-shadow: 0 1px 5px black;
+  pointer-events: none;
+  user-select: none;
+}
+.heading h1 { margin: 0; font: italic 600 1.5rem/1.2 Georgia, serif; color: #ffe9cc; }
+.heading select { width: auto; background-color: #0c0c22; font-size: 0.85rem; pointer-events: auto; }
+.heading p { flex-basis: 100%; max-width: none; margin: 0; font-size: 0.88rem; }
+.advice { color: #cfd0e6; }
+.prompt { color: #ffd27d; font-weight: 600; }
+
+dialog { border: 1px solid #ffffff26; background: #10102af2; }
+.help { font-size: 0.9rem; }
+
+@media (min-width: 1100px) {
+  .console { right: 50%; translate: 50%; }
+}
+
+@media (max-height: 620px) {
+  .advice.heeded { display: none; }
+}
+
+/* On a narrow screen the asteroid comes down the middle, so the panels shrink to the two ends. */
+@media (max-width: 720px) {
+  :root { --edge: 0.5rem; }
+  canvas, .tags { height: calc(100% - 144px); }
+  canvas { mask-image: linear-gradient(to top, transparent, black 2.5rem); }
+  .panel { padding: 0.4rem 0.6rem; }
+  .heading { right: var(--edge); justify-content: space-between; gap: 0.1rem 0.4rem; }
+  .heading h1 { font-size: 1.05rem; }
+  .heading p { font-size: 0.78rem; }
+  .advice { display: none; }
+  .console { left: var(--edge); gap: 0.3rem; }
+  .counts { top: auto; bottom: 5.6rem; width: 40%; }
+  .counts h2 { flex-direction: column; gap: 0; }
+  .counts dt { font-size: 0.65rem; }
+  .counts dd { font-size: 1rem; }
+  .family { bottom: 5.6rem; width: calc(60% - 3 * var(--edge)); }
+  .family [role="tree"] { max-height: 3.9rem; margin-inline: -0.6rem; font-size: 0.72rem; }
+  .story small { display: none; }
+}

@@ -5,8 +5,10 @@ import graphics
 import shading { Vec2, vec2 }
 import ./commands
 import ./game
+import ./panels/console { Controls }
 import ./panels/family { FamilyTree, NameTags }
-import ./panels/gauges { Counts, Dials }
+import ./panels/gauges { Counts }
+import ./panels/heading { Heading }
 import ./scene/picture
 
 var screen: HTMLCanvasElement? = none
@@ -55,9 +57,10 @@ view Page() {
       on.pointercancel={game.lift()}
     ></canvas>
     <NameTags/>
+    <Heading/>
     <Counts/>
     <FamilyTree/>
-    <section class="panel console"><Dials/></section>
+    <Controls/>
     if @has_gpu == false { <p class="no-gpu" role="alert">"This page needs WebGPU."</p> }
   </main>
 }

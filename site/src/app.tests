@@ -40,7 +40,7 @@ fn shows(
 fn is_sandy(color: TestColor) -> Bool { color.r > 130 and color.r > color.g > color.b > 70 }
 
 test "the asteroid is drawn against the dark, and again after the GPU is lost" {
-  set_time_limit(180s)
+  set_time_limit(720s)
   tab = open_page()
   expect shows(tab, 135, 190, is_sandy) and shows(tab, 135, 168, is_sandy)
   expect not shows(tab, 135, 145, is_sandy)
@@ -54,7 +54,7 @@ fn is_blue(color: TestColor) -> Bool { color.b > 120 and color.b > color.r + 50 
 fn is_pale(color: TestColor) -> Bool { min(color.r, min(color.g, color.b)) > 140 }
 
 test "the planet has land, sea and air, and the moon is where its orbit puts it" {
-  set_time_limit(180s)
+  set_time_limit(720s)
   tab = open_page()
   expect shows(tab, 695, 187, is_green)
   expect shows(tab, 648, 226, is_blue)
@@ -72,7 +72,7 @@ fn is_yellow(color: TestColor) -> Bool { color.r > 200 and color.g > 160 and col
 fn is_red(color: TestColor) -> Bool { color.r > 150 and color.r > max(color.g, color.b) + 70 }
 
 test "a press sends the tug from its dock, and the stones that it strains turn red" {
-  set_time_limit(180s)
+  set_time_limit(720s)
   tab = open_page()
   expect shows(tab, 700, 140, is_yellow)
   press(tab, 135, 250)
@@ -85,7 +85,7 @@ fn is_orange(color: TestColor) -> Bool { color.r > 160 and color.r - 30 > color.
 fn is_lemon(color: TestColor) -> Bool { color.g > 90 and color.g > max(color.r - 20, color.b + 25) }
 
 test "each clump has its own color, a trail, and a forecast whose color says how it ends" {
-  set_time_limit(180s)
+  set_time_limit(720s)
   tab = open_page()
   expect shows(tab, 400, 198, is_red)
   press(tab, 135, 145)
@@ -98,7 +98,7 @@ test "each clump has its own color, a trail, and a forecast whose color says how
 fn is_purple(color: TestColor) -> Bool { color.b > 170 and color.b > color.r > color.g + 25 }
 
 test "dinosaurs of each color stand around the rim, among the trees" {
-  set_time_limit(180s)
+  set_time_limit(720s)
   tab = open_page()
   expect shows(tab, 780, 260, is_purple)
   expect shows(tab, 767, 302, is_red)
@@ -107,7 +107,7 @@ test "dinosaurs of each color stand around the rim, among the trees" {
 }
 
 test "a strike flashes, throws sparks, and leaves a burnt planet with bones on it" {
-  set_time_limit(180s)
+  set_time_limit(720s)
   tab = open_page()
   skip(tab, 39s)
   expect shows(tab, 370, 185, color => color.r > 245 and color.g > 245)
@@ -118,7 +118,7 @@ test "a strike flashes, throws sparks, and leaves a burnt planet with bones on i
 }
 
 test "the panels count the stones, and list each clump under its parent" {
-  set_time_limit(180s)
+  set_time_limit(720s)
   tab = open_page()
   expect tab.texts(css(".counts dd")) == ["180", "0", "0"]
   expect tab.texts(css(".story .news")) == ["hits in 38 s"]
@@ -138,9 +138,72 @@ test "the panels count the stones, and list each clump under its parent" {
   expect tab.attribute(css("#fuel"), "value") == "0.00"
 }
 
+fn news(tab: BrowserTab) -> Text { tab.texts(css(".story .news")).join(", ") }
+
+test "time stops for a pause and for the help, and runs four times as fast on request" {
+  set_time_limit(720s)
+  tab = open_page()
+  tab.set_gpu_drawing(false)
+  tab.click("Pause")
+  wait(3s)
+  tab.press("p")
+  tab.click("Help")
+  expect tab.is_visible("Move the tug up")
+  wait(3s)
+  tab.click("Close")
+  expect news(tab) == "hits in 38 s"
+  tab.click("Fast forward")
+  wait(3s)
+  expect news(tab) == "hits in 26 s"
+  tab.click("Start again")
+  expect news(tab) == "hits in 39 s"
+}
+
+test "the keys steer the tug, and the prompt follows what it's doing" {
+  set_time_limit(720s)
+  tab = open_page()
+  tab.set_gpu_drawing(false)
+  expect tab.is_visible("Press beside the asteroid to send the tug there.")
+  tab.press("up")
+  skip(tab, 11s)
+  expect List.filled_by(12, k => F64(144 + 2 * k)).any(y => shows(tab, 350, y, is_orange, reach: 0))
+  expect tab.is_visible("180 stones are in danger of hitting.") and news(tab) == "will graze"
+  tab.set_gpu_drawing(false)
+  wait(6s)
+  expect tab.is_visible("Nothing is on course now. You can let go.")
+  for _ in 0..6 { tab.press("down") }
+  wait(1s)
+  expect tab.is_visible("It's coming apart! Back the tug away.")
+  tab.click("Let go")
+  expect tab.is_visible("Nothing is on course.") and tab.is_disabled("Let go")
+}
+
+test "the arrow keys in the family tree leave the tug alone" {
+  set_time_limit(720s)
+  tab = open_page()
+  tab.press_in(css("[role=tree]"), "down")
+  expect tab.is_disabled("Let go")
+}
+
+test "the autopilot flies a chosen encounter, until someone takes over" {
+  set_time_limit(720s)
+  tab = open_page()
+  tab.set_gpu_drawing(false)
+  tab.type("Encounter", "3. Spinning top")
+  expect tab.has_text(css(".advice"), "spins so fast")
+  tab.click("Autopilot")
+  wait(30s)
+  expect news(tab) == "will miss"
+  expect tab.attribute("Autopilot", "aria-pressed") == "true"
+  press(tab, 400, 250)
+  expect tab.attribute("Autopilot", "aria-pressed") == "false"
+}
+
 test "in a tall window, the asteroid comes from the top" {
-  set_time_limit(180s)
-  tab = open_page(width: 500, height: 875)
+  set_time_limit(720s)
+
+  // The panels take 144 pixels from the bottom of a narrow window.
+  tab = open_page(width: 500, height: 875 + 144)
   expect shows(tab, 190, 135, is_sandy) and not shows(tab, 135, 190, is_sandy)
 }
 

@@ -1,9 +1,9 @@
-// What the keys do.
+// What the keys do. The help is drawn from the same list.
 import shading { vec2 }
 import widgets/shortcuts { Command, Listener }
 import ./game
 
-pub type Order = up | down | left | right | recall
+pub type Order = up | down | left | right | recall | autopilot | pause | speed | restart | help
 
 pub const all: List<Command<Order>> = [
   Command { id: :up, label: "Move the tug up", keys: "up" },
@@ -11,6 +11,11 @@ pub const all: List<Command<Order>> = [
   Command { id: :left, label: "Move the tug left", keys: "left" },
   Command { id: :right, label: "Move the tug right", keys: "right" },
   Command { id: :recall, label: "Let go", keys: "x" },
+  Command { id: :autopilot, label: "Autopilot", keys: "a" },
+  Command { id: :pause, label: "Pause", keys: "p" },
+  Command { id: :speed, label: "Fast forward", keys: "f" },
+  Command { id: :restart, label: "Start again", keys: "r" },
+  Command { id: :help, label: "Help", keys: "?" },
 ]
 
 var listener = Listener()
@@ -23,5 +28,10 @@ pub fn press(event: KeyEvent) {
     :left => game.nudge(vec2(-1, 0))
     :right => game.nudge(vec2(1, 0))
     :recall => game.recall_tug()
+    :autopilot => game.toggle_autopilot()
+    :pause => game.toggle_pause()
+    :speed => game.toggle_speed()
+    :restart => game.begin(game.encounter)
+    :help => game.show_help(true)
   }
 }

@@ -2,9 +2,17 @@
 import shading { Vec2 }
 import ./space/encounters
 import ./space/flight { steps_a_second }
+import ./space/pilot
 import ./world { World }
 
+// The encounter's place in the list of them all.
+pub var encounter = 0
 pub var world = World(encounters.all[0])
+
+pub var has_autopilot = false
+pub var is_paused = false
+pub var is_fast = false
+pub var shows_help = false
 
 pub live strain = @world.flight.worst_strain()
 
@@ -16,11 +24,16 @@ var steps_owed = 0.25
 
 // A hidden tab gets no frames, so a long gap between two counts as this many seconds.
 const longest_frame = 0.1
+const fast_speed = 4.0
 
 pub fn advance(seconds: F64) {
   if @held_at is some(at) { point(at) }
-  @steps_owed += min(seconds, longest_frame) * F64(steps_a_second)
+  if @is_paused or @shows_help { return }
+
+  speed = if @is_fast { fast_speed } else { 1.0 }
+  @steps_owed += min(seconds, longest_frame) * speed * F64(steps_a_second)
   while @steps_owed >= 1 {
+    if @has_autopilot { pilot.steer(edit @world.flight) }
     @world.step()
     @steps_owed -= 1
   }
@@ -28,6 +41,18 @@ pub fn advance(seconds: F64) {
 
 // `aspect` is the window's width over its height.
 pub fn resize(aspect: F32) { @world.camera.aspect = aspect }
+
+pub fn begin(number: Int) {
+  aspect = @world.camera.aspect
+  (@encounter, @world) = (number, World(encounters.all[number]))
+  (@is_paused, @is_fast, @held_at) = (false, false, none)
+  resize(aspect)
+}
+
+pub fn toggle_autopilot() { @has_autopilot = not @has_autopilot }
+pub fn toggle_pause() { @is_paused = not @is_paused }
+pub fn toggle_speed() { @is_fast = not @is_fast }
+pub fn show_help(is_shown: Bool) { @shows_help = is_shown }
 
 // ## Steering
 
@@ -53,6 +78,12 @@ pub fn nudge(in_window: Vec2) {
   }
 }
 
-pub fn recall_tug() { @world.flight.recall_tug() }
+pub fn recall_tug() {
+  @has_autopilot = false
+  @world.flight.recall_tug()
+}
 
-fn send_tug(to: Vec2) { @world.flight.send_tug(to) }
+fn send_tug(to: Vec2) {
+  @has_autopilot = false
+  @world.flight.send_tug(to)
+}

@@ -75,7 +75,7 @@ live tags = game.world.flight.tracks.filter_map(track => {
 })
 
 pub view NameTags() {
-  <div aria-hidden="true">
+  <div class="tags" aria-hidden="true">
     for tag in @tags {
       <div
         class="tag"

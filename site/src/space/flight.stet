@@ -80,6 +80,7 @@ pub fn Flight.can_tow(self) -> Bool { @tug.fuel > 0 and not @is_over }
 
 // Sends the tug to a place, from where it keeps pace with the nearest clump.
 pub fn Flight.send_tug(edit self, to: Vec2) {
+  if not @can_tow() { return }
   clumps = @tracks.filter(track => track.clump is not none)
   nearest = clumps.min_by(track => (to - track.bulk.at).length()) else return
   clump = nearest.clump else return

@@ -1,0 +1,38 @@
+// The title, the choice of encounter, and a line that says what to do next.
+import ../game
+import ../space/encounters
+
+live prompt: Text = {
+  flight = game.world.flight
+  is_towing = flight.station is not none
+  if flight.is_over {
+    "The pass is over."
+  } else if game.has_autopilot {
+    "The autopilot has the tug. Press the sky to take over."
+  } else if flight.tug.fuel == 1 and not is_towing {
+    "Press beside the asteroid to send the tug there."
+  } else if is_towing and game.strain > 1 {
+    "It's coming apart! Back the tug away."
+  } else if flight.threat() == 0 {
+    if is_towing { "Nothing is on course now. You can let go." } else { "Nothing is on course." }
+  } else if flight.tug.fuel == 0 {
+    "The tug is out of fuel, with {flight.threat().with_noun("stone", "stones")} in danger of hitting."
+  } else {
+    "{flight.threat().with_noun("stone is", "stones are")} in danger of hitting."
+  }
+}
+
+pub view Heading() {
+  <header class="heading">
+    <h1>"Nudge the Rubble Pile"</h1>
+    <select aria-label="Encounter" value={game.encounter} on.change={game.begin(value)}>
+      for number, encounter in encounters.all key number {
+        <option value="{number}">"{number + 1}. {encounter.title}"</option>
+      }
+    </select>
+    <p class="advice" class.heeded={game.world.flight.tug.fuel < 1}>
+      {encounters.all[game.encounter].advice}
+    </p>
+    <p class="prompt" role="status">{@prompt}</p>
+  </header>
+}

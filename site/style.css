@@ -89,7 +89,16 @@ canvas { position: fixed; inset: 0; width: 100%; height: 100%; touch-action: non
 dialog { border: 1px solid #ffffff26; background: #10102af2; }
 .help { font-size: 0.9rem; }
 
+.tally { --row-background: transparent; width: min(25rem, 100% - 1rem); font-size: 0.9rem; }
+.tally::backdrop { background: none; }
+.tally h2 { font: italic 600 1.5rem/1.2 Georgia, serif; color: #ffe9cc; }
+.tally :is(div, table, tr, td, th) { background: none; }
+.tally :is(td, th) { height: auto; padding: 0.25rem 0.4rem; }
+.stars { color: #ffd27d; font-size: 1.8rem; line-height: 1; letter-spacing: 0.15em; }
+
+/* Where there's room, the tally stands aside so that the planet can be seen. */
 @media (min-width: 1100px) {
+  .tally { margin-right: var(--edge); }
   .console { right: 50%; translate: 50%; }
 }
 

@@ -9,6 +9,7 @@ import ./panels/console { Controls }
 import ./panels/family { FamilyTree, NameTags }
 import ./panels/gauges { Counts }
 import ./panels/heading { Heading }
+import ./panels/tally { Tally }
 import ./scene/picture
 
 var screen: HTMLCanvasElement? = none
@@ -61,6 +62,7 @@ view Page() {
     <Counts/>
     <FamilyTree/>
     <Controls/>
+    if game.shows_tally { <Tally/> }
     if @has_gpu == false { <p class="no-gpu" role="alert">"This page needs WebGPU."</p> }
   </main>
 }

@@ -1,4 +1,4 @@
-import test_tabs { BrowserTab, TestColor, css, open_blank_tab, wait }
+import test_tabs { BrowserTab, TestColor, becomes_true, css, open_blank_tab, wait }
 
 with test_tabs
 
@@ -197,6 +197,39 @@ test "the autopilot flies a chosen encounter, until someone takes over" {
   expect tab.attribute("Autopilot", "aria-pressed") == "true"
   press(tab, 400, 250)
   expect tab.attribute("Autopilot", "aria-pressed") == "false"
+}
+
+test "a gentle tow ends in a tally of what missed, and earns three stars" {
+  set_time_limit(720s)
+  tab = open_page()
+  tab.set_gpu_drawing(false)
+  press(tab, 135, 95)
+  tab.click("Fast forward")
+  expect becomes_true(25s, () => tab.is_visible("Not a scratch"))
+  expect tab.is_visible("180 of 180 stones missed the planet, and 12 of 12 dinosaurs lived.")
+  expect tab.texts(css(".tally tbody tr > *")) == ["Chicxulub", "180", "0", "0", "0"]
+
+  // Someone who's playing isn't hurried on.
+  wait(12s)
+  tab.click("Next asteroid")
+  expect tab.value("Encounter") == "1"
+  expect tab.texts(css("option"))[..2] == ["1. A new star ★ ★ ★", "2. The moon's toll"]
+}
+
+test "left alone, the page tallies the disaster, and the autopilot takes over for no stars" {
+  set_time_limit(720s)
+  tab = open_page()
+  tab.set_gpu_drawing(false)
+  tab.click("Fast forward")
+  wait(14s)
+  expect tab.is_visible("0 of 180 stones missed the planet, and 0 of 12 dinosaurs lived.")
+  expect tab.texts(css(".tally tbody tr > *")) == ["Chicxulub", "0", "0", "180", "0"]
+  expect tab.texts(css(".counts dd")) == ["0", "180", "0"]
+  wait(10s)
+  expect tab.is_visible("The autopilot has the tug. Press the sky to take over.")
+  tab.click("Fast forward")
+  wait(31s)
+  expect tab.value("Encounter") == "1" and tab.texts(css("option"))[0] == "1. A new star"
 }
 
 test "in a tall window, the asteroid comes from the top" {

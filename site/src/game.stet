@@ -3,6 +3,7 @@ import shading { Vec2 }
 import ./space/encounters
 import ./space/flight { steps_a_second }
 import ./space/pilot
+import ./verdict { Verdict }
 import ./world { World }
 
 // The encounter's place in the list of them all.
@@ -15,6 +16,25 @@ pub var is_fast = false
 pub var shows_help = false
 
 pub live strain = @world.flight.worst_strain()
+
+pub live verdict = Verdict.of(
+  @world.flight.census,
+  @world.herd.survivors(),
+  encounters.all[@encounter].can_stay_whole,
+)
+
+// The most stars that the player has earned in each encounter, without the autopilot's help.
+pub var best_stars = List.filled(encounters.all.size, 0)
+var was_helped = false
+var has_ever_steered = false
+
+// The tally waits for the dust to settle. For someone who's only watching, the page then goes on.
+const seconds_before_tally = 3.0
+const seconds_before_going_on = 13.0
+var seconds_since_end = 0.0
+var is_tally_dismissed = false
+pub live shows_tally = @seconds_since_end >= seconds_before_tally and not @is_tally_dismissed
+pub live will_go_on = @shows_tally and (@has_autopilot or not @has_ever_steered)
 
 // Where the pointer is being held down, from (0, 0) to (1, 1) across the window.
 var held_at: Vec2? = none
@@ -37,6 +57,24 @@ pub fn advance(seconds: F64) {
     @world.step()
     @steps_owed -= 1
   }
+
+  if @world.flight.is_over {
+    linger(min(seconds, longest_frame))
+  } else if @has_autopilot {
+    @was_helped = true
+  }
+}
+
+fn linger(seconds: F64) {
+  if not @was_helped and @world.flight.tug.fuel < 1 {
+    @best_stars[@encounter] = max(@best_stars[@encounter], @verdict.stars)
+  }
+
+  @is_fast = false
+  @seconds_since_end += seconds
+  if not @will_go_on or @seconds_since_end < seconds_before_going_on { return }
+  if @has_autopilot { begin_next() } else { begin(@encounter) }
+  @has_autopilot = true
 }
 
 // `aspect` is the window's width over its height.
@@ -46,8 +84,12 @@ pub fn begin(number: Int) {
   aspect = @world.camera.aspect
   (@encounter, @world) = (number, World(encounters.all[number]))
   (@is_paused, @is_fast, @held_at) = (false, false, none)
+  (@was_helped, @seconds_since_end, @is_tally_dismissed) = (false, 0.0, false)
   resize(aspect)
 }
+
+pub fn begin_next() { begin((@encounter + 1) % encounters.all.size) }
+pub fn dismiss_tally() { @is_tally_dismissed = true }
 
 pub fn toggle_autopilot() { @has_autopilot = not @has_autopilot }
 pub fn toggle_pause() { @is_paused = not @is_paused }
@@ -84,6 +126,6 @@ pub fn recall_tug() {
 }
 
 fn send_tug(to: Vec2) {
-  @has_autopilot = false
+  (@has_autopilot, @has_ever_steered) = (false, true)
   @world.flight.send_tug(to)
 }

@@ -6,7 +6,7 @@ live prompt: Text = {
   flight = game.world.flight
   is_towing = flight.station is not none
   if flight.is_over {
-    "The pass is over."
+    "The pass is over. Start again, or choose another asteroid."
   } else if game.has_autopilot {
     "The autopilot has the tug. Press the sky to take over."
   } else if flight.tug.fuel == 1 and not is_towing {
@@ -27,7 +27,9 @@ pub view Heading() {
     <h1>"Nudge the Rubble Pile"</h1>
     <select aria-label="Encounter" value={game.encounter} on.change={game.begin(value)}>
       for number, encounter in encounters.all key number {
-        <option value="{number}">"{number + 1}. {encounter.title}"</option>
+        <option value="{number}">
+          "{number + 1}. {encounter.title}{" ★".repeat(game.best_stars[number])}"
+        </option>
       }
     </select>
     <p class="advice" class.heeded={game.world.flight.tug.fuel < 1}>

@@ -11,9 +11,10 @@ pub type Species = sauropod | tyrannosaur | triceratops | stegosaur | pterosaur
 
 pub type Mood = calm | fleeing(longitude: F32) | cheering
 
-// They run from the first stones that will come down soon, and cheer once all have gone by.
+// They run from the first stones that will come down soon, and cheer if they all go by.
 pub fn Mood.of(flight: Flight) -> Mood {
-  if flight.is_over { return :cheering }
+  relief: Mood = if flight.census.count(:on_planet) == 0 { :cheering } else { :calm }
+  if flight.is_over { return relief }
   threats = flight.tracks.filter(track => track.forecast.outlook.is_threat())
   if threats.min_by(track => track.bulk.at.length()) is some(nearest) {
     if nearest.bulk.at.length() > 60 { return :calm }
@@ -22,7 +23,7 @@ pub fn Mood.of(flight: Flight) -> Mood {
   }
 
   is_past = flight.tracks.all(track => track.bulk.at.dot(track.bulk.velocity) > 0)
-  if is_past { :cheering } else { :calm }
+  if is_past { relief } else { :calm }
 }
 
 // `facing` goes between -1 and 1 as it turns round. `stride` is the angle that its legs have

@@ -26,3 +26,11 @@ test "they're calm while the asteroid is far off, and flee when it's near" {
   expect Mood.of(flight) is :fleeing(from)
     and (land.zenith(from, flight.time()) - vec2(-0.83, -0.55)).length() < 0.05
 }
+
+test "they cheer a miss, and not a hit" {
+  var flight = Flight(encounters.all[0])
+  is_towed = each(true, false)
+  if is_towed { flight.send_tug(flight.tracks[0].bulk.at - vec2(0, 19)) }
+  while not flight.is_over { flight.step() }
+  expect (Mood.of(flight) == :cheering) == is_towed
+}

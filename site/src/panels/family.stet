@@ -70,7 +70,7 @@ view Name(clump: ClumpId) {
 data Tag { key clump: ClumpId, at: Vec2 }
 
 live tags = game.world.flight.tracks.filter_map(track => {
-  below = game.world.camera.orient(vec2(0, track.bulk.radius))
+  below = game.world.camera.orient(vec2(0, F32(track.stone_count).sqrt() * 0.5))
   Tag { clump: try track.clump, at: game.world.camera.to_window(track.bulk.at + below) * 100 }
 })
 

@@ -15,7 +15,7 @@ pub fn figure(at: Vec2, dinosaur: Dinosaur, time: F32) -> Figure {
     :tyrannosaur => tyrannosaur(at, gait, wag, dinosaur.gaze)
     :triceratops => triceratops(at, gait, wag, dinosaur.gaze)
     :stegosaur => stegosaur(at, gait, wag, dinosaur.gaze)
-    :pterosaur => pterosaur(at - vec2(0, 2.4), sin(dinosaur.stride * 0.45))
+    :pterosaur => pterosaur(at, sin(dinosaur.stride * 0.45))
   }
 }
 
@@ -96,8 +96,10 @@ fn stegosaur(at: Vec2, gait: Vec2, wag: F32, gaze: F32) -> Figure {
   }
 }
 
-fn pterosaur(at: Vec2, flap: F32) -> Figure {
-  (head, wrist) = (vec2(0.42, 0.14), vec2(0.1, flap * 0.36))
+fn pterosaur(from_ground: Vec2, flap: F32) -> Figure {
+  heart = vec2(0, 2.2 - flap * 0.08)
+  at = from_ground - heart
+  (head, wrist) = (vec2(0.52, 0.14), vec2(0.05, flap * 0.36))
   trunk = weld(
     limb(at, vec2(-0.55, -0.05), vec2(0.1, 0), 0.02, 0.12),
     limb(at, vec2(0.1, 0), head, 0.06, 0.1),
@@ -109,8 +111,8 @@ fn pterosaur(at: Vec2, flap: F32) -> Figure {
   Figure {
     hide: min(min(trunk, wing), limb(at, head, head + vec2(-0.26, 0.24), 0.07, 0.02)),
     trim: limb(at, head, head + vec2(0.5, -0.1), 0.08, 0.01),
-    eye: head + 0.01,
-    heart: Vec2.zero(),
+    eye: heart + head,
+    heart,
   }
 }
 

@@ -51,7 +51,7 @@ pub const all: List<Encounter> = [
   },
   Encounter {
     title: "String of pearls",
-    advice: "Nothing can keep this one from the moon. Save your fuel for the pieces that turn red.",
+    advice: "The moon is about to tear this one apart. Save your fuel for the pieces with red paths.",
     from: vec2(-118, -10),
     velocity: vec2(2.5, 1.1),
     spin: 0.04,

@@ -25,8 +25,9 @@ const breaking_tide: F32 = 0.075
 const least_gap: F32 = 3
 
 // The place that the tug holds: `gap` beyond a clump's edge in the direction `bearing`.
-// If the near stones are drawn toward the tug, it backs away and draws them out farther.
-pub data Station { clump: ClumpId, bearing: Vec2, gap: F32 }
+// If the near stones are drawn toward the tug, it backs away and draws them out farther. When only
+// loose stones are left, a station has no clump, and is measured from the planet's center.
+pub data Station { clump: ClumpId?, bearing: Vec2, gap: F32 }
 
 pub type Event = landed(stone: Stone, body: Body) | escaped(stone: Stone)
 
@@ -82,10 +83,11 @@ pub fn Flight.can_tow(self) -> Bool { @tug.fuel > 0 and not @is_over }
 pub fn Flight.send_tug(edit self, to: Vec2) {
   if not @can_tow() { return }
   clumps = @tracks.filter(track => track.clump is not none)
-  nearest = clumps.min_by(track => (to - track.bulk.at).length()) else return
-  clump = nearest.clump else return
-  bearing = (to - nearest.bulk.at).normalize() else vec2(0, -1)
-  gap = (to - nearest.bulk.at).length() - @extent(nearest, bearing)
+  nearest = clumps.min_by(track => (to - track.bulk.at).length())
+  offset = to - (nearest.map(track => track.bulk.at) else Vec2.zero())
+  bearing = offset.normalize() else vec2(0, -1)
+  gap = offset.length() - (nearest.map(track => @extent(track, bearing)) else 0)
+  clump = if nearest is some(track) { track.clump } else { none }
   @station = Station { clump, bearing, gap: max(gap, least_gap) }
 }
 
@@ -101,12 +103,13 @@ fn Flight.extent(self, track: Track, bearing: Vec2) -> F32 {
 
 // Where the tug is bound for, and how fast that place is moving.
 pub fn Flight.tug_goal(self) -> (Vec2, Vec2) {
-  if @station is some(station) and @track_of(station.clump) is some(track) {
+  station = @station else return (dock, Vec2.zero())
+  if station.clump is some(clump) and @track_of(clump) is some(track) {
     distance = @extent(track, station.bearing) + station.gap
     return (track.bulk.at + station.bearing * distance, track.bulk.velocity)
   }
 
-  (dock, Vec2.zero())
+  (station.bearing * station.gap, Vec2.zero())
 }
 
 // ## Moving on
@@ -186,7 +189,7 @@ fn Flight.follow_clumps(edit self) {
   @tracks = tracks.follow(@stones, @census, @moons, @time())
 
   // If the tug's clump has gone, it stays with whichever swallowed it, or else goes home.
-  if @station is some(station) and @track_of(station.clump) is none {
-    @station = @census.clumps[station.clump].joined.map(clump => Station { ..station, clump })
+  if @station is some(station) and station.clump is some(towed) and @track_of(towed) is none {
+    @station = @census.clumps[towed].joined.map(clump => Station { ..station, clump })
   }
 }

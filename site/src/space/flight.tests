@@ -80,3 +80,23 @@ test "strain passes 1 under a hard pull, and not under a gentle one" {
   expect hard.stones.any(stone => hard.strain_on(stone) > 1)
   expect gentle.stones.all(stone => gentle.strain_on(stone) < 1)
 }
+
+test "the tug can still be placed when no clump is left" {
+  var flight = Flight(head_on)
+  flight.tracks.clear()
+  flight.send_tug(vec2(-30, 40))
+  expect (flight.tug_goal().0 - vec2(-30, 40)).length() < 0.001
+}
+
+test "whatever the player does, every stone is accounted for" (moves: [(i8, i8); 3]) {
+  set_time_limit(240s)
+  var flight = Flight(Encounter { ..head_on, from: vec2(-26, 8) })
+  for move in moves {
+    flight.send_tug(vec2(F32(move.0), F32(move.1)) / 4)
+    flight.run_for(1)
+    tally = flight.census.tally()
+    expect flight.stones.size + tally.landed + tally.escaped == 180
+    expect flight.tracks.sum(track => Int(track.stone_count)) == flight.stones.size
+    expect flight.tug.at.is_finite() and flight.stones.all(stone => stone.at.is_finite())
+  }
+}

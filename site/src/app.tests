@@ -90,9 +90,9 @@ test "each clump has its own color, a trail, and a forecast whose color says how
   expect shows(tab, 400, 198, is_red)
   press(tab, 135, 145)
   skip(tab, 30s)
-  expect shows(tab, 310, 155, is_sandy) and shows(tab, 460, 129, is_green)
-  expect shows(tab, 324, 52, is_lemon) and shows(tab, 440, 19, is_green)
-  expect shows(tab, 260, 74, is_lemon)
+  expect shows(tab, 318, 180, is_sandy) and shows(tab, 470, 155, is_green)
+  expect shows(tab, 331, 84, is_lemon) and shows(tab, 420, 58, is_green)
+  expect shows(tab, 260, 109, is_lemon)
 }
 
 fn is_purple(color: TestColor) -> Bool { color.b > 170 and color.b > color.r > color.g + 25 }

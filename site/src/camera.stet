@@ -15,10 +15,15 @@ pub type Camera { center: Vec2, span: Vec2, pub aspect: F32 = 1.6 }
 pub fn Camera.new(tracks: [Track]) -> Camera {
   var low = planet_room * -1, high = planet_room
   for rank, track in tracks {
-    // A fragment that's going to miss isn't worth zooming out for.
-    if track.clump is none or (rank > 0 and track.forecast.outlook == :misses) { continue }
-    low = low.min(track.bulk.at - towing_room).max(limit * -1)
-    high = high.max(track.bulk.at + towing_room).min(limit)
+    is_threat = track.forecast.outlook.is_threat()
+    if track.clump is none and not is_threat { continue }
+
+    // A fragment that's going to miss only has to be seen, and not for as long.
+    needs_room = rank == 0 or is_threat
+    room = if needs_room { towing_room } else { towing_room / 2 }
+    reach = if needs_room { limit } else { limit * 0.8 }
+    low = low.min((track.bulk.at - room).max(reach * -1))
+    high = high.max((track.bulk.at + room).min(reach))
   }
 
   Camera { center: (low + high) / 2, span: high - low }

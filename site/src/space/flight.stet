@@ -12,14 +12,18 @@ import ./tug { Tug, dock }
 pub const steps_a_second = 60
 pub const step_seconds: F32 = 1 / F32(steps_a_second)
 
-// Stones that are caught in orbit might never come down, so a pass is called off in the end. That's
-// sooner if only a few harmless stragglers are left.
-const most_seconds: F32 = 100
-const straggler_seconds: F32 = 60
-const most_stragglers = 30
+// Stones that are caught in orbit might never come down, so a pass is called off after this long.
+table most_seconds(stones_in_flight: Int, is_threatened: Bool) -> F32 {
+  0      | _    => 0
+  _      | true => 200
+  1..=30 | _    => 60
+  _      | _    => 100
+}
 
 // This was found by towing the asteroid from various distances.
 const breaking_tide: F32 = 0.075
+
+const north: Vec2 = vec2(0, -1)
 
 // The tug never parks nearer than this to its clump.
 const least_gap: F32 = 3
@@ -83,12 +87,13 @@ pub fn Flight.can_tow(self) -> Bool { @tug.fuel > 0 and not @is_over }
 pub fn Flight.send_tug(edit self, to: Vec2) {
   if not @can_tow() { return }
   clumps = @tracks.filter(track => track.clump is not none)
-  nearest = clumps.min_by(track => (to - track.bulk.at).length())
-  offset = to - (nearest.map(track => track.bulk.at) else Vec2.zero())
-  bearing = offset.normalize() else vec2(0, -1)
-  gap = offset.length() - (nearest.map(track => @extent(track, bearing)) else 0)
-  clump = if nearest is some(track) { track.clump } else { none }
-  @station = Station { clump, bearing, gap: max(gap, least_gap) }
+  if clumps.min_by(track => (to - track.bulk.at).length()) is some(nearest) {
+    bearing = (to - nearest.bulk.at).normalize() else north
+    gap = (to - nearest.bulk.at).length() - @extent(nearest, bearing)
+    @station = Station { clump: nearest.clump, bearing, gap: max(gap, least_gap) }
+  } else {
+    @station = Station { clump: none, bearing: to.normalize() else north, gap: to.length() }
+  }
 }
 
 pub fn Flight.recall_tug(edit self) { @station = none }
@@ -125,15 +130,10 @@ pub fn Flight.step(edit self) -> ignorable List<Event> {
   var events = @land_stones()
   if @steps % (steps_a_second / surveys_a_second) == 0 or @stones.is_empty() {
     events += @survey()
-    @is_over = @is_over or @has_run_its_course()
+    @is_over = @is_over or @time() >= most_seconds(@stones.size, @threat() > 0)
   }
 
   events
-}
-
-fn Flight.has_run_its_course(self) -> Bool {
-  is_quiet = @stones.size <= most_stragglers and @threat() == 0
-  @stones.is_empty() or @time() >= (if is_quiet { straggler_seconds } else { most_seconds })
 }
 
 fn Flight.move_stones(edit self) {

@@ -100,3 +100,21 @@ test "whatever the player does, every stone is accounted for" (moves: [(i8, i8);
     expect flight.tug.at.is_finite() and flight.stones.all(stone => stone.at.is_finite())
   }
 }
+
+test "a split is declared two seconds after the survey that first sees the gap" {
+  var flight = Flight(head_on)
+  for edit stone in flight.stones {
+    if stone.at.y > head_on.from.y { stone.at.y += 10 }
+  }
+
+  while flight.clump_count() == 1 { flight.step() }
+  expect (flight.time() - 2.1).abs() < 0.001
+}
+
+test "a stone that's caught in orbit is still in flight when the pass is called off" {
+  var flight = Flight(Encounter { ..head_on, moons: [] })
+  flight.stones[0] = Stone { ..flight.stones[0], at: vec2(0, -28), velocity: vec2(1.58, 0) }
+  flight.finish()
+  expect flight.census.tally() == census.Tally { flying: 1, landed: 179, escaped: 0 }
+  expect (flight.time() - 60).abs() < 0.2
+}

@@ -60,6 +60,9 @@ test "the planet has land, sea and air, and the moon is where its orbit puts it"
   expect shows(tab, 648, 226, is_blue)
   expect shows(tab, 630, 195, is_blue)
   expect shows(tab, 771, 452, is_pale) and not shows(tab, 771, 430, is_pale)
+
+  // This is the dashed ring around the moon, 12 units from its center.
+  expect shows(tab, 770, 396, color => color.r > 75, reach: 8)
 }
 
 fn press(tab: BrowserTab, x: F64, y: F64) {
@@ -104,6 +107,7 @@ test "dinosaurs of each color stand around the rim, among the trees" {
   expect shows(tab, 767, 302, is_red)
   expect shows(tab, 736, 331, is_orange)
   expect shows(tab, 695, 341, color => color.r < 60 and color.g > 110)
+  expect shows(tab, 695, 179, is_green, reach: 20)
 }
 
 test "a strike flashes, throws sparks, and leaves a burnt planet with bones on it" {

@@ -55,12 +55,12 @@ fn draw_scene(edit pass: RenderPass, world: World, exposure: Exposure) {
   paths.add_marks(edit guides, world)
   tugboat.add_marks(edit guides, world.flight)
   guides.draw(edit pass, exposure)
+  tugboat.draw(edit pass, world.flight, exposure)
   stones.draw(edit pass, world, exposure)
 
   var flames = Marks {}
   fire.add_marks(edit flames, world)
   flames.draw(edit pass, exposure)
-  tugboat.draw(edit pass, world.flight, exposure)
 }
 
 // The mean of the light above a threshold, over a spiral of places that's densest in the middle.

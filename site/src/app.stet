@@ -52,7 +52,7 @@ view Page() {
       role="img"
       aria-label="A heap of stones falls toward a small planet where dinosaurs live."
       on.mount={@screen = element}
-      on.pointerdown={game.point(place_of(event))}
+      on.pointerdown={if event.button == 0 { game.point(place_of(event)) }}
       on.pointermove={game.drag(place_of(event))}
       on.pointerup={game.lift()}
       on.pointercancel={game.lift()}

@@ -80,7 +80,7 @@ test "a press sends the tug from its dock, and the stones that it strains turn r
   expect shows(tab, 700, 140, is_yellow)
   press(tab, 135, 250)
   skip(tab, 4s)
-  expect shows(tab, 160, 252, is_yellow)
+  expect shows(tab, 160, 252, is_yellow) and shows(tab, 176, 240, is_blue, reach: 6)
   expect shows(tab, 157, 218, is_red) and not shows(tab, 158, 190, is_red)
 }
 
@@ -182,6 +182,20 @@ test "the keys steer the tug, and the prompt follows what it's doing" {
   expect tab.is_visible("Nothing is on course.") and tab.is_disabled("Let go")
 }
 
+test "the tug follows a drag, and not a pointer that's only passing" {
+  set_time_limit(720s)
+  tab = open_page()
+  tab.set_gpu_drawing(false)
+  tab.point_at(css("canvas"), 135, 300)
+  expect tab.is_disabled("Let go")
+  tab.pointer_down()
+  wait(3s)
+  expect tab.is_visible("180 stones are in danger of hitting.")
+  tab.point_at(css("canvas"), 155, 240)
+  wait(1s)
+  expect tab.is_visible("It's coming apart! Back the tug away.")
+}
+
 test "the arrow keys in the family tree leave the tug alone" {
   set_time_limit(720s)
   tab = open_page()
@@ -229,6 +243,7 @@ test "left alone, the page tallies the disaster, and the autopilot takes over fo
   expect tab.is_visible("0 of 180 stones missed the planet, and 0 of 12 dinosaurs lived.")
   expect tab.texts(css(".tally tbody tr > *")) == ["Chicxulub", "0", "0", "180", "0"]
   expect tab.texts(css(".counts dd")) == ["0", "180", "0"]
+  expect tab.texts(css(".counts h2 small")) == ["0 of 12 dinosaurs"]
   wait(10s)
   expect tab.is_visible("The autopilot has the tug. Press the sky to take over.")
   tab.click("Fast forward")

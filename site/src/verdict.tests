@@ -1,4 +1,5 @@
 import ./rules/grouping { Grouping }
+import ./rules/samples { census_after }
 
 test "one stone on the planet spoils a miss, and one on a moon doesn't" {
   var census = Census(5)
@@ -14,4 +15,23 @@ test "breaking up costs a star, unless it couldn't be helped" {
   for _ in 0..21 { census.regroup(Grouping.scattered(5)) }
   expect Verdict.of(census, 12, true) == :scattered
   expect Verdict.of(census, 12, false) == :clean
+}
+
+test "two clumps aren't one piece, and nor is a clump with one stone loose" {
+  expect Verdict.of(census_after([each("aaaaabbbb", "aaaaaaaab")]), 1, true) == :scattered
+}
+
+test "pieces that fall back together are one piece, whichever name they end up with" {
+  census = census_after(["aaaaaaaabbbbbb", "aaaaccccbbbbbb", "aaaaaaaaaaaaaa"])
+  expect census.members(1).size == 14
+  expect Verdict.of(census, 12, true) == :clean
+}
+
+test "each title goes with its number of stars" {
+  expect Verdict.all.map(verdict => "{verdict.stars} {verdict.title}") == [
+    "0 So much for the dinosaurs",
+    "1 Singed, but still here",
+    "2 A miss, in pieces",
+    "3 Not a scratch",
+  ]
 }

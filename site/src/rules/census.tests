@@ -1,9 +1,4 @@
-// Stones that have the same letter are touching.
-fn survey_of(letters: [u8]) -> Grouping {
-  var survey = Grouping.scattered(letters.size)
-  for stone, letter in letters { survey.join(letters.find(letter) else stone, stone) }
-  survey
-}
+import ./samples { survey_of }
 
 fn Census.see(edit self, letters: Str, times: Int = 1) {
   for _ in 0..times { @regroup(survey_of(letters)) }

@@ -234,6 +234,41 @@ test "a gentle tow ends in a tally of what missed, and earns three stars" {
   expect tab.texts(css("option"))[..2] == ["1. A new star ★ ★ ★", "2. The moon's toll"]
 }
 
+// The moon and the tug between them leave some stones with each of the four fates.
+fn fly_a_messy_pass(tab: BrowserTab) {
+  tab.set_gpu_drawing(false)
+  tab.type("Encounter", "5. String of pearls")
+  tab.click("Fast forward")
+  for _ in 0..5 { tab.press("left") }
+}
+
+fn tally_rows(tab: BrowserTab) -> List<Text> {
+  cells = tab.texts(css(".tally tr > *"))
+  List.filled_by(cells.size / 5, row => cells[row * 5..row * 5 + 5].join(" | "))
+}
+
+test "a messy pass is tallied stone by stone" {
+  set_time_limit(720s)
+  tab = open_page()
+  fly_a_messy_pass(tab)
+  wait(29s)
+  expect tab.texts(css(".counts dd")) == ["101", "18", "61"]
+  expect tally_rows(tab) == [
+    "Clump | Escaped | Moon | Planet | In flight",
+    "Chicxulub | 0 | 1 | 17 | 101",
+    "Amber | 27 | 0 | 0 | 0",
+    "Slate | 12 | 0 | 0 | 0",
+    "Garnet | 19 | 0 | 0 | 0",
+    "Loose | 3 | 0 | 0 | 0",
+  ]
+
+  // Those are the 61 that escaped and the one on the moon.
+  expect tab.is_visible("62 of 180 stones missed the planet, and 11 of 12 dinosaurs lived.")
+  expect tab.texts(css(".tally h2, .tally .stars")) == ["Singed, but still here", "★☆☆"]
+  expect tab.attribute(css(".stars"), "aria-label") == "1 of 3 stars"
+  expect tab.texts(css("option"))[4] == "5. String of pearls ★"
+}
+
 test "left alone, the page tallies the disaster, and the autopilot takes over for no stars" {
   set_time_limit(720s)
   tab = open_page()

@@ -4,27 +4,15 @@ import extra/data_table { column }
 import widgets/dialog { Dialog }
 import ../game
 import ../life/herd { head_count }
-import ../rules/census { Census }
+import ../rules/reckoning
 import ./lineage { name_of }
 
-data Row { name: Text, escaped: Int = 0, moon: Int = 0, planet: Int = 0, flying: Int = 0 }
+data Row { name: Text, escaped: Int, moon: Int, planet: Int, flying: Int }
 Row is fields.Fields
 
-// A stone is counted with the clump that it was last in.
-fn rows_of(census: Census) -> List<Row> {
-  var rows = Map<Text, Row>()
-  for entry in census.entries.sorted_by(entry => (entry.is_loose, entry.family)) {
-    name: Text = if entry.is_loose { "Loose" } else { name_of(entry.family) }
-    edit row = rows.get_or_insert(name, Row { name })
-    match entry.fate {
-      :escaped => row.escaped += 1
-      :on_moon => row.moon += 1
-      :on_planet => row.planet += 1
-      :flying => row.flying += 1
-    }
-  }
-
-  rows.values()
+fn Row.of(counted: reckoning.Row) -> Row {
+  reckoning.Row { clump, escaped, moon, planet, flying } = counted
+  Row { name: clump.map(name_of) else "Loose", escaped, moon, planet, flying }
 }
 
 pub view Tally() {
@@ -36,7 +24,7 @@ pub view Tally() {
     column("planet", "Planet", sortable: false, numeric: true),
     column("flying", "In flight", sortable: false, numeric: true),
   ]
-  live table = data_table.table(rows_of(@stones), row => row.name, @columns)
+  live table = data_table.table(reckoning.rows(@stones).map(Row.of), row => row.name, @columns)
 
   <Dialog aria-label="Tally" class="tally" on.close={game.dismiss_tally()}>
     <h2>{game.verdict.title}</h2>
@@ -44,7 +32,7 @@ pub view Tally() {
       "{"★".repeat(game.verdict.stars)}{"☆".repeat(3 - game.verdict.stars)}"
     </div>
     <p>
-      "{@stones.count(:escaped) + @stones.count(:on_moon)} of {@stones.original} stones missed the planet, and "
+      "{reckoning.missed(@stones)} of {@stones.original} stones missed the planet, and "
       "{game.world.herd.survivors()} of {head_count} dinosaurs lived."
     </p>
     <data_table.Table table={@table} label="Where each clump's stones went" cards={false}/>

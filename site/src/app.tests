@@ -269,6 +269,17 @@ test "a messy pass is tallied stone by stone" {
   expect tab.texts(css("option"))[4] == "5. String of pearls ★"
 }
 
+test "the family tree shows a grandchild under its own parent, and when each clump was born" {
+  set_time_limit(720s)
+  tab = open_page()
+  fly_a_messy_pass(tab)
+  wait(5s)
+  expect tab.texts(css(".story b")) == ["Chicxulub", "Flint", "Jasper", "Amber", "Slate"]
+  expect tab.texts(css("[aria-level='2'] .story b")) == ["Flint", "Amber"]
+  expect tab.texts(css("[aria-level='3'] .story b")) == ["Jasper", "Slate"]
+  expect tab.texts(css(".story small")) == ["at 12 s", "at 12 s", "at 15 s", "at 16 s"]
+}
+
 test "left alone, the page tallies the disaster, and the autopilot takes over for no stars" {
   set_time_limit(720s)
   tab = open_page()

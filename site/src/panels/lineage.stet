@@ -25,6 +25,16 @@ pub data Story {
 }
 
 pub fn stories(flight: Flight) -> List<Story> {
+  claim result.size == flight.census.clumps.size
+  claim every id, story in result {
+    story.id == id and story.parent == flight.census.clumps[id].parent
+  }
+
+  // There are ten surveys to a second, and the time is rounded down.
+  claim every id, story in result {
+    0 <= flight.census.clumps[id].born - story.born_second * 10 < 10
+  }
+
   List.filled_by(flight.census.clumps.size, id => {
     (clump, forecast) = (flight.census.clumps[id], flight.track_of(id)?.forecast)
     Story {

@@ -15,3 +15,35 @@ test "a clump that's gone is remembered by how it ended" {
   expect news_after(32) == "partly landed"
   expect news_after(19) == "escaped"
 }
+
+test "a new clump's story gives the second that it appeared in, and the clump that it left" {
+  var flight = Flight(encounters.all[4])
+  flight.send_tug(flight.tracks[0].bulk.at - vec2(0, 24))
+  while not flight.is_over {
+    before = copy flight.census
+    flight.step()
+    if flight.census.clumps.size == before.clumps.size { continue }
+    for story in stories(flight)[before.clumps.size..] {
+      expect F32(story.born_second) == (flight.time() + 0.001).floor()
+      members = flight.census.members(story.id)
+      expect story.flying == members.size
+      expect members.any(stone => before.entries[stone].family == story.parent)
+    }
+  }
+
+  expect stories(flight).any(story => story.parent is some(parent) and parent > 0)
+}
+
+fn news_of(outlook: forecast.Outlook, meets_tide: Bool) -> Text {
+  // A path of ten points takes 2.25 seconds.
+  describe(Forecast { path: List.filled(10, vec2(0, 0)), outlook, clearance: 0, meets_tide })
+}
+
+test news_of {
+  :hits, true      => "hits in 3 s"
+  :grazes, true    => "will graze"
+  :hits_moon, true => "will hit a moon"
+  :orbits, false   => "in orbit"
+  :misses, true    => "will miss, via a tide"
+  :misses, false   => "will miss"
+}

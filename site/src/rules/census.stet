@@ -17,7 +17,7 @@ pub fn Entry.clump(self) -> ClumpId? {
 }
 
 // `born` counts surveys. `joined` is the clump that swallowed this one, if any did.
-pub data Clump { parent: ClumpId?, born: Int, joined: ClumpId? = none }
+pub data Clump { parent: ClumpId?, born: Size, joined: ClumpId? = none }
 
 pub data Tally { flying: Int, landed: Int, escaped: Int }
 
@@ -26,7 +26,7 @@ pub type Census {
   pub readonly entries: List<Entry>,
   pub readonly clumps: List<Clump>,
   pub readonly watch: Watch,
-  surveys_taken: Int = 0,
+  surveys_taken: Size = 0,
 }
   // No stone is ever added or lost.
   claim @entries.size == @original and @watch.stone_count == @original

@@ -12,7 +12,7 @@ pub fn house(
   edit clumps: List<Clump>,
   entries: [Entry],
   parts: Grouping,
-  now: Int,
+  now: Size,
 ) -> List<ClumpId?> {
   require parts.leaders.size == entries.size
   proved require every entry in entries { entry.family < clumps.size }

@@ -62,12 +62,58 @@ pub fn overlay(stone_count: Size, groupings: [Grouping]) -> Grouping {
 
 // The stones of each group, with the largest group first. Only the wanted stones are listed.
 pub fn Grouping.groups(self, is_wanted: fn(Size) -> Bool) -> List<List<Size>> {
+  @groups_among(List.filled_by(@leaders.size, stone => is_wanted(stone)))
+}
+
+// Proofs use this form, since they can't use the claims of a function that takes a closure.
+pub fn Grouping.groups_among(self, is_wanted: [Bool]) -> List<List<Size>> {
+  require is_wanted.size == @leaders.size
+  claim every group in result {
+    group.size > 0 and group[0] < @leaders.size and group == @led_by(@leaders[group[0]], is_wanted)
+  }
+
+  // Each wanted stone is listed, and no group is listed twice.
+  claim every stone, leader in @leaders {
+    if is_wanted[stone] {
+      any group in result { @leaders[group[0]] == leader }
+    }
+  }
+
+  claim every later in 0..result.size {
+    every earlier in 0..later { @leaders[result[earlier][0]] != @leaders[result[later][0]] }
+  }
+
   var groups = List.filled(@leaders.size, List<Size>())
   for stone, leader in @leaders {
-    if is_wanted(stone) { groups[leader].push(stone) }
+    invariant every own, group in groups {
+      group == numbers(stone).filter(other => is_wanted[other] and @leaders[other] == own)
+    }
+
+    if is_wanted[stone] { groups[leader].push(stone) }
+  }
+
+  spec by_leader = groups
+  prove every stone, leader in @leaders {
+    if is_wanted[stone] {
+      by_leader[leader].has(stone) and @leaders[by_leader[leader][0]] == leader
+    }
   }
 
   groups.retain(group => not group.is_empty())
   groups.sort_by(group => -group.size)
+  prove every group in by_leader { group.is_empty() or groups.has(group) }
   groups
+}
+
+pub spec fn Grouping.led_by(self, leader: Size, is_wanted: [Bool]) -> List<Size> {
+  require is_wanted.size == @leaders.size
+
+  numbers(@leaders.size).filter(stone => is_wanted[stone] and @leaders[stone] == leader)
+}
+
+// The numbers of this many stones, in order.
+pub spec fn numbers(count: Size) -> List<Size> {
+  claim result.size == count and every stone in 0..count { result[stone] == stone }
+
+  if count == 0 { [] } else { numbers(count - 1) + [count - 1] }
 }

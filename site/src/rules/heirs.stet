@@ -22,10 +22,33 @@ pub fn house(
   }
 
   claim carries_on(clumps, old clumps)
+  claim are_distinct(result)
+  claim every id in old clumps.size..clumps.size { result.has(id) and clumps[id].born == now }
+  claim every leader, home in result {
+    if home is some(id) and id >= old clumps.size {
+      is_born_of(clumps[id].parent, part_of(entries, parts, leader))
+    }
+  }
 
   var homes = List<ClumpId?>.filled(entries.size, none)
-  for stones in parts.groups(stone => entries[stone].fate == :flying) {
+  groups = parts.groups_among(entries.map(entry => entry.fate == :flying))
+  for rank, stones in groups {
+    invariant homes.size == entries.size and carries_on(clumps, old clumps)
+    invariant every home in homes {
+      if home is some(id) { id < clumps.size }
+    }
+
+    invariant every later in rank..groups.size { homes[parts.leaders[groups[later][0]]] is none }
+    invariant are_distinct(homes)
+    invariant every id in old clumps.size..clumps.size { homes.has(id) and clumps[id].born == now }
+    invariant every leader, home in homes {
+      if home is some(id) and id >= old clumps.size {
+        is_born_of(clumps[id].parent, part_of(entries, parts, leader))
+      }
+    }
+
     part = stones.map(stone => entries[stone])
+    prove part == part_of(entries, parts, parts.leaders[stones[0]])
     unclaimed = part.filter(entry => not entry.is_loose and not homes.has(entry.family))
     var home = commonest_family(unclaimed)
     if home is none and part.size >= smallest_new_clump {
@@ -36,14 +59,39 @@ pub fn house(
     homes[parts.leaders[stones[0]]] = home
   }
 
-  // A clump that no part carries on has been swallowed by the one that now has its stones.
+  record_merges(edit clumps, entries, parts, homes)
+  homes
+}
+
+// A clump that no part carries on has been swallowed by the one that now has its stones.
+fn record_merges(edit clumps: [Clump], entries: [Entry], parts: Grouping, homes: [ClumpId?]) {
+  claim every id, before in old clumps {
+    clumps[id].parent == before.parent and clumps[id].born == before.born
+  }
+
   for stone, entry in entries {
     if entry.clump() is some(id) and not homes.has(id) {
       clumps[id].joined = homes[parts.leaders[stone]]
     }
   }
+}
 
-  homes
+// The entries of one part's stones that are in flight.
+pub spec fn part_of(entries: [Entry], parts: Grouping, leader: Size) -> List<Entry> {
+  require parts.leaders.size == entries.size
+
+  parts.led_by(leader, entries.map(entry => entry.fate == :flying)).map(stone => entries[stone])
+}
+
+// A new clump has at least four stones, and its parent is a clump that gave it the most of them.
+pub spec fn is_born_of(parent: ClumpId?, stones: [Entry]) -> Bool {
+  stones.size >= 4 and parent is some(family) and is_commonest(family, stones)
+}
+
+spec fn are_distinct(homes: [ClumpId?]) -> Bool {
+  every a, home in homes {
+    every b, other in homes { home is none or home != other or a == b }
+  }
 }
 
 // The earlier clumps keep their ancestry, and each new one has an older parent.
@@ -64,12 +112,34 @@ fn commonest_family(entries: [Entry]) -> ClumpId? {
     any entry in entries { entry.family == family }
   }
 
+  claim if result is some(family) { is_commonest(family, entries) }
+
   var counts = Map<ClumpId, Int>(), commonest: ClumpId? = none, most = 0
-  for entry in entries {
+  for counted, entry in entries {
+    invariant every family: ClumpId {
+      (counts.get(family) else 0) == share_of(family, entries[..counted]) <= most
+    }
+
+    invariant if commonest is some(family) {
+      share_of(family, entries[..counted]) == most > 0
+    } else {
+      counted == 0
+    }
+
     edit count = counts.get_or_insert(entry.family, 0)
     count += 1
     if commonest is none or count > most { (commonest, most) = (entry.family, count) }
   }
 
   commonest
+}
+
+// Some of these stones came from this clump, and no other clump gave more of them.
+pub spec fn is_commonest(family: ClumpId, entries: [Entry]) -> Bool {
+  share_of(family, entries) > 0
+    and every other: ClumpId { share_of(other, entries) <= share_of(family, entries) }
+}
+
+spec fn share_of(family: ClumpId, entries: [Entry]) -> Int {
+  entries.count(entry => entry.family == family)
 }

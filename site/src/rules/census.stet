@@ -124,29 +124,26 @@ pub fn Census.regroup(edit self, survey: Grouping) {
   // A new clump is born now, and its parent is where the most of its stones have come from.
   claim every id in old @clumps.size..@clumps.size {
     @clumps[id].born == @surveys_taken
-      and heirs.is_born_of(@clumps[id].parent, sources(id, @entries, old @entries))
+      and heirs.is_born_of(@clumps[id].parent, heirs.traced(id, @entries, old @entries))
+  }
+
+  // A clump that loses all of its stones has joined the one that got the most of them.
+  claim every id, before in old @clumps {
+    heirs.is_recorded(id, @clumps[id], before, old @entries, @entries)
   }
 
   @surveys_taken += 1
   @watch.record(survey)
   parts = @watch.parts()
   homes = heirs.house(edit @clumps, @entries, parts, @surveys_taken)
-  @entries =
-    List.filled_by(@original, stone => @entries[stone].moved_to(homes[parts.leaders[stone]]))
+  moved = List.filled_by(@original, stone => @entries[stone].moved_to(homes[parts.leaders[stone]]))
+  heirs.record_merges(edit @clumps, @entries, moved)
+  @entries = moved
   prove every leader, home in homes {
     if home is some(id) {
-      sources(id, @entries, old @entries) == heirs.part_of(old @entries, parts, leader)
+      heirs.traced(id, @entries, old @entries) == heirs.part_of(old @entries, parts, leader)
     }
   }
-}
-
-// The entries that a clump's stones had earlier.
-spec fn sources(clump: ClumpId, entries: [Entry], earlier: [Entry]) -> List<Entry> {
-  require entries.size == earlier.size
-
-  grouping.numbers(entries.size)
-    .filter(stone => entries[stone].clump() == clump)
-    .map(stone => earlier[stone])
 }
 
 fn Entry.moved_to(self, home: ClumpId?) -> Entry {

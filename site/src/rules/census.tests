@@ -53,6 +53,15 @@ test "a clump that falls back is recorded as joining the larger one" {
   expect census.clumps.map(clump => clump.joined) == [none, 0]
 }
 
+test "a clump that's shared out has joined the one that got the most of its stones" {
+  var census = Census(17)
+  census.see("aaaaaaabbbbbbcccc", times: 21)
+  census.see("aaaaaaabbbbbbcccd", times: 20)
+  census.see("aaaaaaabbbbbbaaab")
+  expect census.picture() == "00000001111110001"
+  expect census.clumps[2].joined == 0
+}
+
 test "a stone lands or escapes only once, and leaves its clump" {
   var census = Census(7)
   census.settle(0, :on_planet)

@@ -59,21 +59,69 @@ pub fn house(
     homes[parts.leaders[stones[0]]] = home
   }
 
-  record_merges(edit clumps, entries, parts, homes)
   homes
 }
 
-// A clump that no part carries on has been swallowed by the one that now has its stones.
-fn record_merges(edit clumps: [Clump], entries: [Entry], parts: Grouping, homes: [ClumpId?]) {
-  claim every id, before in old clumps {
-    clumps[id].parent == before.parent and clumps[id].born == before.born
+// A clump that no part carries on has been swallowed by the one that now has the most of its
+// stones.
+pub fn record_merges(edit clumps: [Clump], before: [Entry], after: [Entry]) {
+  require before.size == after.size
+  claim every id, clump in clumps { is_recorded(id, clump, (old clumps)[id], before, after) }
+
+  for id in 0..clumps.size {
+    invariant every done in 0..id {
+      is_recorded(done, clumps[done], (old clumps)[done], before, after)
+    }
+
+    if after.any(entry => entry.clump() == id) { continue }
+    if commonest_family(stones_of(id, before, after)) is some(heir) { clumps[id].joined = heir }
+  }
+}
+
+pub spec fn is_recorded(
+  id: ClumpId,
+  clump: Clump,
+  earlier: Clump,
+  before: [Entry],
+  after: [Entry],
+) -> Bool {
+  require before.size == after.size
+
+  is_swallowed =
+    before.any(entry => entry.clump() == id) and after.all(entry => entry.clump() != id)
+  clump.parent == earlier.parent
+    and clump.born == earlier.born
+    and if is_swallowed {
+      clump.joined is some(heir) and is_commonest(heir, traced(id, before, after))
+    } else {
+      clump.joined == earlier.joined
+    }
+}
+
+fn stones_of(clump: ClumpId, before: [Entry], after: [Entry]) -> List<Entry> {
+  require before.size == after.size
+  claim result == traced(clump, before, after)
+  claim result.is_empty() == before.all(entry => entry.clump() != clump)
+
+  var stones = List<Entry>()
+  for stone, entry in before {
+    invariant stones == grouping.numbers(stone)
+      .filter(done => before[done].clump() == clump)
+      .map(done => after[done])
+
+    if entry.clump() == clump { stones.push(after[stone]) }
   }
 
-  for stone, entry in entries {
-    if entry.clump() is some(id) and not homes.has(id) {
-      clumps[id].joined = homes[parts.leaders[stone]]
-    }
-  }
+  stones
+}
+
+// Finds a clump's stones in `entries`, and gives the entries that they have at another time.
+pub spec fn traced(clump: ClumpId, entries: [Entry], other_time: [Entry]) -> List<Entry> {
+  require entries.size == other_time.size
+
+  grouping.numbers(entries.size)
+    .filter(stone => entries[stone].clump() == clump)
+    .map(stone => other_time[stone])
 }
 
 // The entries of one part's stones that are in flight.
@@ -94,13 +142,13 @@ spec fn are_distinct(homes: [ClumpId?]) -> Bool {
   }
 }
 
-// The earlier clumps keep their ancestry, and each new one has an older parent.
+// The earlier clumps are unchanged, and each new one has an older parent.
 pub spec fn carries_on(clumps: [Clump], earlier: [Clump]) -> Bool {
   clumps.size >= earlier.size and every id, clump in clumps {
     if id < earlier.size {
-      clump.parent == earlier[id].parent and clump.born == earlier[id].born
+      clump == earlier[id]
     } else {
-      clump.parent is some(parent) and parent < id
+      clump.parent is some(parent) and parent < id and clump.joined is none
     }
   }
 }

@@ -44,6 +44,22 @@ pub type Census {
       }
     }
   }
+  // A split is never late: no clump has stones on two sides that have stayed apart for that time.
+  claim every sides: Grouping {
+    if @watch.divides(sides) { keeps_to_sides(@entries, sides) }
+  }
+
+spec fn keeps_to_sides(entries: [Entry], sides: Grouping) -> Bool {
+  require sides.leaders.size == entries.size
+
+  every a, first in entries {
+    every b, second in entries {
+      if first.clump() is not none and first.clump() == second.clump() {
+        sides.leaders[a] == sides.leaders[b]
+      }
+    }
+  }
+}
 
 pub fn Census.new(stone_count: Size) -> Census {
   claim result.original == stone_count
@@ -132,6 +148,16 @@ pub fn Census.regroup(edit self, survey: Grouping) {
     heirs.is_recorded(id, @clumps[id], before, old @entries, @entries)
   }
 
+  // A stone is only loose if its part has fewer than four. A clump can shrink below that, since a
+  // stone only comes loose from a clump that goes on without it.
+  claim every stone, entry in @entries {
+    if entry.fate == :flying and entry.is_loose {
+      heirs.part_of(old @entries, @watch.parts(), @watch.parts().leaders[stone]).size < 4
+        and entry.family == (old @entries)[stone].family
+        and ((old @entries)[stone].is_loose or @entries.any(other => other.clump() == entry.family))
+    }
+  }
+
   @surveys_taken += 1
   @watch.record(survey)
   parts = @watch.parts()
@@ -143,6 +169,14 @@ pub fn Census.regroup(edit self, survey: Grouping) {
     if home is some(id) {
       heirs.traced(id, @entries, old @entries) == heirs.part_of(old @entries, parts, leader)
     }
+  }
+
+  prove every home in homes {
+    if home is some(id) { heirs.traced(id, @entries, old @entries).size > 0 }
+  }
+
+  prove every home in homes {
+    if home is some(id) { @entries.any(entry => entry.clump() == id) }
   }
 }
 

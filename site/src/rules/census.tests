@@ -45,6 +45,16 @@ test "a few stones come loose, and make a clump if enough of them gather" {
   expect census.clumps[1].parent == 0
 }
 
+test "a clump keeps its name however small it gets" {
+  var census = Census(9)
+  census.see("aaaaabbbb", times: 21)
+  census.see("aaaaacbbb", times: 21)
+  expect census.picture() == "00000.111"
+  census.settle(6, :on_moon)
+  census.see("aaaaacbde", times: 21)
+  expect census.picture() == "00000..1."
+}
+
 test "a clump that falls back is recorded as joining the larger one" {
   var census = Census(9)
   census.see("aaaabbbbb", times: 21)
@@ -91,7 +101,7 @@ fn are_linked(surveys: [[Letter; 12]], from: Int, to: Int) -> Bool {
   reached.has(to)
 }
 
-// The proofs say that a split never comes early. This checks that it never comes late.
+// This checks by a plain search what the proofs say: that a split is neither early nor late.
 test "a clump holds just the stones that recent surveys link" (
   spells: [([Letter; 12], Repeats); 5],
 ) {
@@ -110,6 +120,23 @@ test "a clump holds just the stones that recent surveys link" (
       }
     }
   }
+}
+
+test "the largest part of a split keeps the name, and the largest clump in a merge gives it" (
+  first: [Letter; 14],
+  second: [Letter; 14],
+) {
+  var census = Census(14)
+  for _ in 0..21 { census.regroup(survey_of(first.map(letter => u8(letter)))) }
+  expect census.members(0).size == first.map(letter => first.count(other => other == letter)).max()
+
+  for _ in 0..21 {
+    census.regroup(survey_of(List.filled_by(14, stone => first[stone] * 2 + second[stone] / 2)))
+  }
+
+  sizes = List.filled_by(census.clumps.size, clump => census.members(clump).size)
+  census.regroup(Grouping.whole(14))
+  expect census.entries[0].clump() is some(merged) and sizes[merged] == sizes.max()
 }
 
 fn range_of_stones() -> List<Size> { List.filled_by(12, stone => stone) }

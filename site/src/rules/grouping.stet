@@ -3,6 +3,7 @@
 // Each stone has a leader, and stones that have the same leader are in the same group.
 pub type Grouping { pub readonly leaders: List<Size> }
   claim every leader in @leaders { leader < @leaders.size }
+  claim every leader in @leaders { @leaders[leader] == leader }
 
 // Each stone is in a group by itself.
 pub fn Grouping.scattered(stone_count: Size) -> Grouping {
@@ -45,8 +46,17 @@ pub spec fn Grouping.covers(self, other: Grouping) -> Bool {
 fn Grouping.absorb(edit self, other: Grouping) {
   require @leaders.size == other.leaders.size
   claim @covers(other) and @covers(old self)
+  claim every sides: Grouping {
+    if sides.covers(other) and sides.covers(old self) { sides.covers(self) }
+  }
 
-  for stone, leader in other.leaders { @join(leader, stone) }
+  for stone, leader in other.leaders {
+    invariant every sides: Grouping {
+      if sides.covers(other) and sides.covers(old self) { sides.covers(self) }
+    }
+
+    @join(leader, stone)
+  }
 }
 
 // Puts two stones together if they're together in any of these groupings.
@@ -54,6 +64,14 @@ pub fn overlay(stone_count: Size, groupings: [Grouping]) -> Grouping {
   require every grouping in groupings { grouping.leaders.size == stone_count }
   claim result.leaders.size == stone_count
   claim every grouping in groupings { result.covers(grouping) }
+
+  // It puts no others together.
+  claim every sides: Grouping {
+    if sides.leaders.size == stone_count
+        and every grouping in groupings { sides.covers(grouping) } {
+      sides.covers(result)
+    }
+  }
 
   var combined = Grouping.scattered(stone_count)
   for grouping in groupings { combined.absorb(grouping) }

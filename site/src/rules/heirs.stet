@@ -30,6 +30,13 @@ pub fn house(
     }
   }
 
+  claim every leader, home in result { home is none or part_of(entries, parts, leader).size > 0 }
+  claim every stone, leader in parts.leaders {
+    if entries[stone].fate == :flying and result[leader] is none {
+      may_be_loose(part_of(entries, parts, leader), result)
+    }
+  }
+
   var homes = List<ClumpId?>.filled(entries.size, none)
   groups = parts.groups_among(entries.map(entry => entry.fate == :flying))
   for rank, stones in groups {
@@ -45,6 +52,15 @@ pub fn house(
       if home is some(id) and id >= old clumps.size {
         is_born_of(clumps[id].parent, part_of(entries, parts, leader))
       }
+    }
+
+    invariant every leader, home in homes {
+      home is none or part_of(entries, parts, leader).size > 0
+    }
+
+    invariant every done in 0..rank {
+      leader = parts.leaders[groups[done][0]]
+      homes[leader] is not none or may_be_loose(part_of(entries, parts, leader), homes)
     }
 
     part = stones.map(stone => entries[stone])
@@ -134,6 +150,10 @@ pub spec fn part_of(entries: [Entry], parts: Grouping, leader: Size) -> List<Ent
 // A new clump has at least four stones, and its parent is a clump that gave it the most of them.
 pub spec fn is_born_of(parent: ClumpId?, stones: [Entry]) -> Bool {
   stones.size >= 4 and parent is some(family) and is_commonest(family, stones)
+}
+
+spec fn may_be_loose(part: [Entry], homes: [ClumpId?]) -> Bool {
+  part.size < 4 and every entry in part { entry.is_loose or homes.has(entry.family) }
 }
 
 spec fn are_distinct(homes: [ClumpId?]) -> Bool {

@@ -10,7 +10,7 @@ pub const surveys_kept = seconds_to_split * surveys_a_second + 1
 
 // The oldest survey comes first.
 pub type Watch { pub readonly stone_count: Size, pub readonly surveys: List<Grouping> }
-  claim @surveys.size == surveys_kept
+  claim @surveys.size == surveys_kept == 21
   claim every survey in @surveys { survey.leaders.size == @stone_count }
 
 // The asteroid was in one piece before anyone looked.
@@ -32,6 +32,11 @@ pub spec fn Watch.have_stayed_apart(self, a: Size, b: Size) -> Bool {
   every survey in @surveys { survey.leaders[a] != survey.leaders[b] }
 }
 
+// Whether no survey has seen a touch between one of these sides and another.
+pub spec fn Watch.divides(self, sides: Grouping) -> Bool {
+  sides.leaders.size == @stone_count and every survey in @surveys { sides.covers(survey) }
+}
+
 // Sorts the stones into parts, each of which has stayed apart from all the others.
 pub fn Watch.parts(self) -> Grouping {
   claim result.leaders.size == @stone_count
@@ -39,6 +44,10 @@ pub fn Watch.parts(self) -> Grouping {
     every b in 0..@stone_count {
       result.leaders[a] == result.leaders[b] or @have_stayed_apart(a, b)
     }
+  }
+
+  claim every sides: Grouping {
+    if @divides(sides) { sides.covers(result) }
   }
 
   grouping.overlay(@stone_count, @surveys)

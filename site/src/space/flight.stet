@@ -13,7 +13,7 @@ pub const steps_a_second = 60
 pub const step_seconds: F32 = 1 / F32(steps_a_second)
 
 // Stones that are caught in orbit might never come down, so a pass is called off after this long.
-table most_seconds(stones_in_flight: Int, is_threatened: Bool) -> F32 {
+table most_seconds(stones_in_flight: Int, is_threatened: Bool) -> Int {
   0      | _    => 0
   _      | true => 200
   1..=30 | _    => 60
@@ -43,7 +43,7 @@ pub type Flight {
   pub readonly tracks: List<Track>,
   pub readonly tug: Tug = Tug {},
   pub station: Station? = none,
-  pub readonly steps: Int = 0,
+  pub readonly steps: Size = 0,
   pub readonly is_over: Bool = false,
 }
 
@@ -121,6 +121,18 @@ pub fn Flight.tug_goal(self) -> (Vec2, Vec2) {
 
 // Everything goes on moving once the pass is over, but the tug stays at home.
 pub fn Flight.step(edit self) -> ignorable List<Event> {
+  claim @steps == old @steps + 1
+
+  // The pass ends at the first survey that finds its time up, and no sooner.
+  claim @is_over == (old @is_over or @stones.is_empty() or (@steps % 6 == 0 and @is_time_up()))
+
+  // It's never called off early with stones on course for the planet.
+  claim if @is_over and not old @is_over and not @stones.is_empty() and @steps < 200 * 60 {
+    every track in @tracks {
+      track.stone_count == 0 or track.forecast.outlook is not :hits | :grazes
+    }
+  }
+
   if not @can_tow() { @station = none }
   (goal, drift) = @tug_goal()
   @tug.fly(goal, drift, step_seconds)
@@ -130,10 +142,15 @@ pub fn Flight.step(edit self) -> ignorable List<Event> {
   var events = @land_stones()
   if @steps % (steps_a_second / surveys_a_second) == 0 or @stones.is_empty() {
     events += @survey()
-    @is_over = @is_over or @time() >= most_seconds(@stones.size, @threat() > 0)
+    @is_over = @is_over or @steps >= most_seconds(@stones.size, @threat() > 0) * steps_a_second
   }
 
   events
+}
+
+spec fn Flight.is_time_up(self) -> Bool {
+  seconds = @steps / 60
+  seconds >= 200 or (@threat() == 0 and (seconds >= 100 or (seconds >= 60 and @stones.size <= 30)))
 }
 
 fn Flight.move_stones(edit self) {

@@ -118,3 +118,23 @@ test "a stone that's caught in orbit is still in flight when the pass is called 
   expect flight.census.tally() == census.Tally { flying: 1, landed: 179, escaped: 0 }
   expect (flight.time() - 60).abs() < 0.2
 }
+
+test "a pass waits for a slow asteroid that's still on course" {
+  var flight =
+    Flight(Encounter { ..head_on, from: vec2(-125, 0), velocity: vec2(0.5, 0), moons: [] })
+  flight.finish()
+  expect flight.time() > 100 and flight.census.count(:on_planet) == 180
+}
+
+test "a whole asteroid in a safe orbit is called off at 100 seconds" {
+  var flight = Flight(Encounter { ..head_on, from: vec2(0, -70), velocity: vec2(1, 0), moons: [] })
+  flight.finish()
+  expect flight.steps == 6000 and flight.stones.size == 180
+}
+
+test "a pass is called off at 200 seconds, even with stones on course" {
+  var flight = Flight(Encounter { ..head_on, moons: [] })
+  flight.steps = 195 * steps_a_second
+  flight.finish()
+  expect flight.steps == 12000 and flight.threat() == 180
+}

@@ -27,6 +27,6 @@ test "it allows for where a moon will have got to" {
 
 test "a circular orbit stays circular" {
   forecast = Almanac([], 0).forecast(Bulk { at: vec2(28, 0), velocity: vec2(0, 1.58), radius: 1 })
-  expect forecast.outlook == :orbits
+  expect forecast.outlook == :orbits and forecast.seconds() == 90
   expect forecast.path.all(point => (point.length() - 28).abs() < 0.2)
 }

@@ -202,11 +202,29 @@ fn Flight.drop_settled(edit self) {
   @stones.retain(stone => @census.entries[stone.id].fate == :flying)
 }
 
+// If the tug's clump has gone, it stays with whichever swallowed it, or else goes home.
 fn Flight.follow_clumps(edit self) {
-  @tracks = tracks.follow(@stones, @census, @moons, @time())
+  claim if old @station is some(before)
+      and before.clump is some(towed)
+      and @track_of(towed) is none {
+    if @census.clumps[towed].joined is some(heir) and @track_of(heir) is not none {
+      identical(@station, some(Station { ..before, clump: heir }))
+    } else {
+      @station is none
+    }
+  } else {
+    identical(@station, old @station)
+  }
 
-  // If the tug's clump has gone, it stays with whichever swallowed it, or else goes home.
+  // The tug is never left keeping pace with nothing.
+  claim if @station is some(station) and station.clump is some(towed) {
+    @track_of(towed) is not none
+  }
+
+  @tracks = tracks.follow(@stones, @census, @moons, @time())
   if @station is some(station) and station.clump is some(towed) and @track_of(towed) is none {
-    @station = @census.clumps[towed].joined.map(clump => Station { ..station, clump })
+    heir = @census.clumps[towed].joined
+    is_in_flight = heir is some(clump) and @track_of(clump) is not none
+    @station = if is_in_flight { Station { ..station, clump: heir } } else { none }
   }
 }

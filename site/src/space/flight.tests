@@ -138,3 +138,45 @@ test "a pass is called off at 200 seconds, even with stones on course" {
   flight.finish()
   expect flight.steps == 12000 and flight.threat() == 180
 }
+
+// Moves the lower edge of the asteroid, as it was at the start, up or down.
+fn Flight.shift_edge(edit self, by: F32) {
+  at_first = head_on.asteroid()
+  for edit stone in @stones {
+    if at_first[stone.id].at.y > head_on.from.y + 2 { stone.at.y += by }
+  }
+}
+
+// The tug is towing clump 1, which the next survey will find touching clump 0.
+fn about_to_merge() -> Flight {
+  var flight = Flight(head_on)
+  flight.shift_edge(10)
+  while flight.clump_count() == 1 { flight.step() }
+  flight.send_tug(flight.tracks[1].bulk.at + vec2(0, 20))
+  flight.shift_edge(-10)
+  flight
+}
+
+test "the tug stays with the clump that swallows the one it's towing" {
+  var flight = about_to_merge()
+  station = copy flight.station else panic("the tug was sent")
+  expect station.clump == 1
+  for _ in 0..6 { flight.step() }
+  expect flight.census.clumps[1].joined == 0
+  expect flight.station == Station { ..station, clump: 0 }
+}
+
+test "the tug goes home if its clump is swallowed by one that escapes at once" {
+  var flight = about_to_merge()
+  for edit stone in flight.stones { stone.at.x += 200 }
+  for _ in 0..6 { flight.step() }
+  expect flight.census.clumps[1].joined == 0 and flight.track_of(0) is none
+  expect flight.station is none
+}
+
+test "the tug goes home when its clump escapes, though another is left" {
+  var flight = about_to_merge()
+  flight.shift_edge(200)
+  for _ in 0..6 { flight.step() }
+  expect flight.clump_count() == 1 and flight.station is none
+}

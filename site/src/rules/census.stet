@@ -26,7 +26,7 @@ pub type Census {
   pub readonly entries: List<Entry>,
   pub readonly clumps: List<Clump>,
   pub readonly watch: Watch,
-  surveys_taken: Size = 0,
+  pub readonly surveys_taken: Size = 0,
 }
   // No stone is ever added or lost.
   claim @entries.size == @original and @watch.stone_count == @original
@@ -125,7 +125,7 @@ pub fn Census.settle(edit self, stone: Size, fate: Fate) {
 // clump splits when its parts have been apart in every survey that the watch remembers.
 pub fn Census.regroup(edit self, survey: Grouping) {
   require survey.leaders.size == @original
-  claim @original == old @original
+  claim @original == old @original and @surveys_taken == old @surveys_taken + 1
   claim @watch.surveys == (old @watch.surveys)[1..] + [survey]
   claim every stone, before in old @entries {
     if before.fate == :flying { @entries[stone].fate == :flying } else { @entries[stone] == before }

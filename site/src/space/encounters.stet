@@ -73,6 +73,8 @@ pub const all: List<Encounter> = [
 ]
 
 pub fn Encounter.asteroid(self) -> List<Stone> {
+  claim result.size == 180 and every id, stone in result { stone.id == id }
+
   var stones = heap.pile_up(stone_count, @title.size)
   for edit stone in stones {
     stone.velocity = @velocity + stone.at.perpendicular() * @spin

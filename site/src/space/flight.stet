@@ -46,6 +46,20 @@ pub type Flight {
   pub readonly steps: Size = 0,
   pub readonly is_over: Bool = false,
 }
+  // The stones that move are just those that the census has in flight, and each is there once.
+  claim lists_flying(@stones, @census)
+  claim every stone in @stones { @census.entries[stone.id].fate == :flying }
+
+// Whether these stones are in order, and include every one that's in flight.
+spec fn lists_flying(stones: [Stone], census: Census) -> Bool {
+  every stone in stones { stone.id < census.original }
+    and every later in 0..stones.size {
+      every earlier in 0..later { stones[earlier].id < stones[later].id }
+    }
+    and every id, entry in census.entries {
+      entry.fate != :flying or stones.any(stone => stone.id == id)
+    }
+}
 
 pub fn Flight.new(encounter: Encounter) -> Flight {
   stones = encounter.asteroid()
@@ -123,6 +137,10 @@ pub fn Flight.tug_goal(self) -> (Vec2, Vec2) {
 pub fn Flight.step(edit self) -> ignorable List<Event> {
   claim @steps == old @steps + 1
 
+  // There's a survey at every sixth step, so the 21 that it takes to split a clump span 120 steps.
+  claim @stones.is_empty()
+    or @census.surveys_taken == old @census.surveys_taken + Int(@steps % 6 == 0)
+
   // The pass ends at the first survey that finds its time up, and no sooner.
   claim @is_over == (old @is_over or @stones.is_empty() or (@steps % 6 == 0 and @is_time_up()))
 
@@ -165,41 +183,55 @@ fn Flight.move_stones(edit self) {
 }
 
 fn Flight.land_stones(edit self) -> List<Event> {
+  claim @census.surveys_taken == old @census.surveys_taken
+
   now = @sky()
   var events = List<Event>()
   for stone in @stones {
+    invariant lists_flying(@stones, @census) and @census.surveys_taken == old @census.surveys_taken
+
     body = now.body_touching(stone.at, stone.radius) else continue
     @census.settle(stone.id, if body.ground == :planet { :on_planet } else { :on_moon })
     events.push(:landed(stone, body))
   }
 
-  @drop_settled()
+  drop_settled(edit @stones, @census)
   events
 }
 
 // Stones that touch escape together, so that a clump isn't eaten away as it crosses the line.
 fn Flight.survey(edit self) -> List<Event> {
+  claim @census.surveys_taken == old @census.surveys_taken + 1 and @stones.size <= old @stones.size
+
   touching = heap.survey(@stones, @census.original)
   @census.regroup(touching)
   var events = List<Event>()
   groups = touching.groups(id => @census.entries[id].fate == :flying)
   for group in groups {
+    invariant lists_flying(@stones, @census)
+
     stones = @stones.filter(stone => touching.leaders[stone.id] == touching.leaders[group[0]])
     bulk = heap.Bulk.of(stones)
     if not has_escaped(bulk.at, bulk.velocity) { continue }
     for stone in stones {
+      invariant lists_flying(@stones, @census)
+
       @census.settle(stone.id, :escaped)
       events.push(:escaped(Stone { ..stone, velocity: bulk.velocity }))
     }
   }
 
-  @drop_settled()
+  drop_settled(edit @stones, @census)
   @follow_clumps()
   events
 }
 
-fn Flight.drop_settled(edit self) {
-  @stones.retain(stone => @census.entries[stone.id].fate == :flying)
+fn drop_settled(edit stones: List<Stone>, census: Census) {
+  proved require lists_flying(stones, census)
+  claim lists_flying(stones, census) and stones.size <= old stones.size
+  claim every stone in stones { census.entries[stone.id].fate == :flying }
+
+  stones.retain(stone => census.entries[stone.id].fate == :flying)
 }
 
 // If the tug's clump has gone, it stays with whichever swallowed it, or else goes home.

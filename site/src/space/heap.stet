@@ -24,6 +24,8 @@ pub data Stone { id: Size, at: Vec2, velocity: Vec2, radius: F32, angle: F32 = 0
 
 // A round heap, at rest at the origin.
 pub fn pile_up(stone_count: Size, seed: Int) -> List<Stone> {
+  claim result.size == stone_count and every id, stone in result { stone.id == id }
+
   var stones = List.filled_by(stone_count, id => Stone {
     id,
     at: direction(F32(id) * golden_angle) * (0.48 * sqrt(F32(id) + 0.5)),
@@ -44,6 +46,8 @@ pub fn pile_up(stone_count: Size, seed: Int) -> List<Stone> {
 
 // Changes the stones' velocities by their pull on each other, and their jostling.
 pub fn interact(edit stones: [Stone], seconds: F32) {
+  claim every i, stone in stones { stone.id == (old stones)[i].id }
+
   var forces = List.filled(stones.size, Vec2.zero())
   for i, stone in stones {
     var total = Vec2.zero()

@@ -6,3 +6,10 @@ test "a direct hit burns the whole planet, and then the sparks die away" {
   for _ in 0..300 { world.step() }
   expect world.wake.sparks.is_empty()
 }
+
+test "a stone that lands on a moon starts no fire on the planet" {
+  var world = World(encounters.all[4])
+  while world.flight.census.count(:on_moon) == 0 and not world.flight.is_over { world.step() }
+  expect world.flight.census.count(:on_moon) > 0 and not world.wake.sparks.is_empty()
+  expect world.land.strikes == 0 and world.herd.survivors() == 12
+}

@@ -280,6 +280,42 @@ test "the family tree shows a grandchild under its own parent, and when each clu
   expect tab.texts(css(".story small")) == ["at 12 s", "at 12 s", "at 15 s", "at 16 s"]
 }
 
+// Runs the pass to its end, and gives the tally's title.
+fn finish_pass(tab: BrowserTab) -> Text {
+  tab.click("Fast forward")
+  while tab.count(css(".tally")) == 0 { wait(1s) }
+  tab.texts(css(".tally h2"))[0]
+}
+
+test "the fifth encounter waives staying whole, and its stars outlast a worse pass" {
+  set_time_limit(720s)
+  tab = open_page()
+  tab.set_gpu_drawing(false)
+  tab.type("Encounter", "5. String of pearls")
+  tab.press_in("Pause", "up")
+  expect finish_pass(tab) == "Not a scratch" and tab.count(css(".tally tbody tr")) > 1
+  tab.click("Try again")
+  tab.press_in("Pause", "right")
+  expect finish_pass(tab) == "Singed, but still here"
+  expect tab.texts(css("option"))[4] == "5. String of pearls ★ ★ ★"
+}
+
+test "a miss in pieces has two stars, which aren't kept if the autopilot had a turn" {
+  set_time_limit(720s)
+  tab = open_page()
+  tab.set_gpu_drawing(false)
+  press(tab, 135, 145)
+  tab.press("f")
+  wait(7s)
+  tab.press("f")
+  tab.press("a")
+  wait(1s)
+  tab.press("x")
+  expect tab.attribute("Autopilot", "aria-pressed") == "false"
+  expect finish_pass(tab) == "A miss, in pieces" and tab.texts(css(".stars")) == ["★★☆"]
+  expect tab.texts(css("option"))[0] == "1. A new star"
+}
+
 test "left alone, the page tallies the disaster, and the autopilot takes over for no stars" {
   set_time_limit(720s)
   tab = open_page()

@@ -148,6 +148,13 @@ pub fn Census.regroup(edit self, survey: Grouping) {
     heirs.is_recorded(id, @clumps[id], before, old @entries, @entries)
   }
 
+  // A clump only goes on with some of its own stones, so one that's gone never comes back.
+  claim every entry in @entries {
+    if entry.clump() is some(id) and id < old @clumps.size {
+      heirs.traced(id, @entries, old @entries).any(before => before.clump() == id)
+    }
+  }
+
   // A stone is only loose if its part has fewer than four. A clump can shrink below that, since a
   // stone only comes loose from a clump that goes on without it.
   claim every stone, entry in @entries {

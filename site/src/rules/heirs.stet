@@ -25,12 +25,11 @@ pub fn house(
   claim are_distinct(result)
   claim every id in old clumps.size..clumps.size { result.has(id) and clumps[id].born == now }
   claim every leader, home in result {
-    if home is some(id) and id >= old clumps.size {
-      is_born_of(clumps[id].parent, part_of(entries, parts, leader))
+    if home is some(id) {
+      may_be_named(part_of(entries, parts, leader), id, clumps[id], old clumps.size)
     }
   }
 
-  claim every leader, home in result { home is none or part_of(entries, parts, leader).size > 0 }
   claim every stone, leader in parts.leaders {
     if entries[stone].fate == :flying and result[leader] is none {
       may_be_loose(part_of(entries, parts, leader), result)
@@ -49,13 +48,9 @@ pub fn house(
     invariant are_distinct(homes)
     invariant every id in old clumps.size..clumps.size { homes.has(id) and clumps[id].born == now }
     invariant every leader, home in homes {
-      if home is some(id) and id >= old clumps.size {
-        is_born_of(clumps[id].parent, part_of(entries, parts, leader))
+      if home is some(id) {
+        may_be_named(part_of(entries, parts, leader), id, clumps[id], old clumps.size)
       }
-    }
-
-    invariant every leader, home in homes {
-      home is none or part_of(entries, parts, leader).size > 0
     }
 
     invariant every done in 0..rank {
@@ -152,6 +147,12 @@ pub spec fn is_born_of(parent: ClumpId?, stones: [Entry]) -> Bool {
   stones.size >= 4 and parent is some(family) and is_commonest(family, stones)
 }
 
+// A part either has some of an earlier clump's stones, or is born as a new one.
+spec fn may_be_named(part: [Entry], id: ClumpId, clump: Clump, first_new: ClumpId) -> Bool {
+  if id < first_new { part.any(entry => entry.clump() == id) } else { is_born_of(clump.parent, part) }
+}
+
+// It's small, and other parts carry on the clumps that its stones were in.
 spec fn may_be_loose(part: [Entry], homes: [ClumpId?]) -> Bool {
   part.size < 4 and every entry in part { entry.is_loose or homes.has(entry.family) }
 }

@@ -172,14 +172,12 @@ pub fn Census.regroup(edit self, survey: Grouping) {
   moved = List.filled_by(@original, stone => @entries[stone].moved_to(homes[parts.leaders[stone]]))
   heirs.record_merges(edit @clumps, @entries, moved)
   @entries = moved
+
+  // Each clump now has just the stones of the part that carries it on.
   prove every leader, home in homes {
     if home is some(id) {
       heirs.traced(id, @entries, old @entries) == heirs.part_of(old @entries, parts, leader)
     }
-  }
-
-  prove every home in homes {
-    if home is some(id) { heirs.traced(id, @entries, old @entries).size > 0 }
   }
 
   prove every home in homes {

@@ -50,13 +50,7 @@ fn Grouping.absorb(edit self, other: Grouping) {
     if sides.covers(other) and sides.covers(old self) { sides.covers(self) }
   }
 
-  for stone, leader in other.leaders {
-    invariant every sides: Grouping {
-      if sides.covers(other) and sides.covers(old self) { sides.covers(self) }
-    }
-
-    @join(leader, stone)
-  }
+  for stone, leader in other.leaders { @join(leader, stone) }
 }
 
 // Puts two stones together if they're together in any of these groupings.

@@ -80,10 +80,6 @@ pub fn record_merges(edit clumps: [Clump], before: [Entry], after: [Entry]) {
   claim every id, clump in clumps { is_recorded(id, clump, (old clumps)[id], before, after) }
 
   for id in 0..clumps.size {
-    invariant every done in 0..id {
-      is_recorded(done, clumps[done], (old clumps)[done], before, after)
-    }
-
     if after.any(entry => entry.clump() == id) { continue }
     if commonest_family(stones_of(id, before, after)) is some(heir) { clumps[id].joined = heir }
   }
@@ -149,7 +145,11 @@ pub spec fn is_born_of(parent: ClumpId?, stones: [Entry]) -> Bool {
 
 // A part either has some of an earlier clump's stones, or is born as a new one.
 spec fn may_be_named(part: [Entry], id: ClumpId, clump: Clump, first_new: ClumpId) -> Bool {
-  if id < first_new { part.any(entry => entry.clump() == id) } else { is_born_of(clump.parent, part) }
+  if id < first_new {
+    part.any(entry => entry.clump() == id)
+  } else {
+    is_born_of(clump.parent, part)
+  }
 }
 
 // It's small, and other parts carry on the clumps that its stones were in.

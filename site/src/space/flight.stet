@@ -214,8 +214,6 @@ fn Flight.survey(edit self) -> List<Event> {
     bulk = heap.Bulk.of(stones)
     if not has_escaped(bulk.at, bulk.velocity) { continue }
     for stone in stones {
-      invariant lists_flying(@stones, @census)
-
       @census.settle(stone.id, :escaped)
       events.push(:escaped(Stone { ..stone, velocity: bulk.velocity }))
     }

@@ -13,25 +13,40 @@ An asteroid is heading for a world of dinosaurs. It's only a heap of 180 stones,
 - There are **six encounters**. If you only watch, the first asteroid hits, and then an **autopilot** flies them all in turn. `?` lists the keys.
 
 ## The rules
-These are proved of the census in site/src/rules, which other code can only change through its methods:
+These are proved of the census in site/src/rules, which other code can only change through its methods. It learns which stones touch from *surveys*.
 - Stones in flight, landed and escaped always add up to the original asteroid. A stone that has landed or escaped stays that way.
 - No stone is in two clumps.
-- Two stones in flight are only in different clumps, or one in a clump and the other loose, if they were apart in each of the last 21 surveys.
-- Every clump but the first has an older parent, and no clump's parent or time of birth ever changes.
+- A split is never early. Two stones in flight are only in different clumps, or one in a clump and the other loose, if they were apart in each of the last 21 surveys.
+- A split is never late. If the stones fall into two sides that touched in none of those surveys, no clump has stones on both.
+- A new clump has at least four stones. Its parent is an older clump that gave it the most of them, where a loose stone counts for the clump that it was last in. Its time of birth is that survey. Neither ever changes.
+- A survey leaves a stone loose only if its part has fewer than four in flight, and takes it from a clump only if the clump goes on without it. So a named clump can shrink below four.
+- A clump that loses all its stones to others is recorded as joining the one that got the most. One that's gone never comes back.
 
-It's also proved that a verdict of two or three stars is never given when the census has a stone on the planet.
+These are proved of the pass and its figures:
+- The stones that move are just those that the census has in flight, each once.
+- While any is in flight, there's a survey at every sixth step, so 21 of them span 120 steps.
+- A pass ends just when the rule below says, counting 60 steps to a second. Before 200 seconds, it's never called off while a forecast says that stones will hit or graze.
+- When a survey finds the tug's clump gone, the tug is sent to the clump that swallowed it if that's still in flight, and otherwise home.
+- Given the census, the number of survivors and whether the waiver applies, each star is given exactly when "Playing" says, and needs the ones before it.
+- The final tally counts each stone once, under its clump and its fate, and adds up to the original asteroid. "Missed the planet" is all that are neither on it nor in flight.
+- The family tree is handed every clump, with the census's parent and second of birth.
 
-These are only tested:
-- Surveys come ten times a second, so that 21 span two seconds, and each finds which stones touch.
-- A split is never late, clumps that touch become one, and the right clump is named as the parent.
-- The stones that move are the ones that the census has in flight.
-- The physics and the forecasts: a gentle tow keeps the heap whole, and a hard pull or a moon tears it. Each encounter is a disaster if it's left alone, and the autopilot can win each.
-- What the page shows. Its tests read the panels, and look in the picture for the stones, tug, paths, trails, planet, moon, trees, dinosaurs, fire and bones. They use a software GPU, and the page hasn't been tried on a real one.
+The proofs stop at the physics, and at what the views do with those figures. They cover calls that return, and don't rule out a panic. These are only tested:
+- That 60 steps take a second, and that a survey finds the stones that touch. When a stone lands or escapes, and on what.
+- Which part keeps the name in a split or a merge.
+- That each clump and loose stone has a forecast, from its own stones, and that it comes true.
+- The physics: a gentle tow keeps the heap whole, a hard pull or a moon tears it, and the tug goes where it's sent. Each encounter is a disaster if it's left alone, and the autopilot can win each.
+- Which dinosaurs die, which encounter has the waiver, and which stars are kept.
+- What the page shows. Its tests read the panels, including a tally with all four fates and a tree with grandchildren. They look in the picture for the stones, tug, paths, trails, planet, moon, trees, dinosaurs, fire and bones. They use a software GPU, and the page hasn't been tried on a real one.
 
 ## Where the brief was silent
-- The larger part of a split keeps the name. A part with fewer than four stones is just loose stones, which are in no clump. Clumps that touch merge at once.
+- The largest part of a split keeps the name, however small it is. Each other part becomes a new clump if it has four stones or more, and otherwise loose stones, which are in no clump. Four loose stones that gather make a new clump too.
+- Clumps that touch merge at once, under the name of the largest.
+- The asteroid ends in one piece if every stone is in the same clump, or was when it landed or escaped. Pieces that fall back together count, under any name.
+- The best stars for an encounter are kept only from passes in which you used the tug, and the autopilot had no turn.
 - A stone on a moon counts as landed, and as having missed the planet.
-- Stones have escaped once they're well clear and leaving at escape speed, or very far away. Those caught in orbit stay in flight, and the pass is called off after 60 to 200 seconds.
+- Stones have escaped once they're well clear and leaving at escape speed, or very far away. Those caught in orbit stay in flight.
+- A pass ends when no stone is in flight, or after 200 seconds. If nothing is forecast to hit or graze, it's called off after 100, or after 60 with at most 30 stones left. A forecast looks 90 seconds ahead. Any stones that are left go on moving, and the tally follows them.
 - The physics is tuned for play. Moons are very dense, near stones pull on each other harder than points would, and the tug has no pull at its dock and collides with nothing.
 
 ## The code
@@ -39,7 +54,7 @@ It's all in site/src.
 
 | | |
 |-|-|
-| rules/ | The census of stones and clumps, in whole numbers, with its proofs |
+| rules/ | The census of stones and clumps and the final tally, in whole numbers, with their proofs |
 | space/ | Gravity, the heap, the tug, forecasts, encounters and the autopilot. Start with flight.stet |
 | life/ | The dinosaurs, and the land that burns |
 | scene/ | The shaders. Start with picture.stet |

@@ -26,7 +26,7 @@ These are proved of the pass and its figures:
 - The stones that move are just those that the census has in flight, each once.
 - While any is in flight, there's a survey at every sixth step, so 21 of them span 120 steps.
 - A pass ends just when the rule below says, counting 60 steps to a second. Before 200 seconds, it's never called off while a forecast says that stones will hit or graze.
-- When a survey finds the tug's clump gone, the tug is sent to the clump that swallowed it if that's still in flight, and otherwise home.
+- If the tug's clump has gone when the forecasts are renewed, the tug is sent to the clump that swallowed it if that's still in flight, and otherwise home.
 - Given the census, the number of survivors and whether the waiver applies, each star is given exactly when "Playing" says, and needs the ones before it.
 - The final tally counts each stone once, under its clump and its fate, and adds up to the original asteroid. "Missed the planet" is all that are neither on it nor in flight.
 - The family tree is handed every clump, with the census's parent and second of birth.
@@ -34,7 +34,7 @@ These are proved of the pass and its figures:
 The proofs stop at the physics, and at what the views do with those figures. They cover calls that return, and don't rule out a panic. These are only tested:
 - That 60 steps take a second, and that a survey finds the stones that touch. When a stone lands or escapes, and on what.
 - Which part keeps the name in a split or a merge.
-- That each clump and loose stone has a forecast, from its own stones, and that it comes true.
+- That each survey renews the forecast of every clump and loose stone, from its own stones, and that it comes true.
 - The physics: a gentle tow keeps the heap whole, a hard pull or a moon tears it, and the tug goes where it's sent. Each encounter is a disaster if it's left alone, and the autopilot can win each.
 - Which dinosaurs die, which encounter has the waiver, and which stars are kept.
 - What the page shows. Its tests read the panels, including a tally with all four fates and a tree with grandchildren. They look in the picture for the stones, tug, paths, trails, planet, moon, trees, dinosaurs, fire and bones. They use a software GPU, and the page hasn't been tried on a real one.

@@ -1,5 +1,8 @@
+import shading { vec2 }
 import ./rules/grouping { Grouping }
 import ./rules/samples { census_after }
+import ./space/encounters
+import ./space/flight { Flight }
 
 test "one stone on the planet spoils a miss, and one on a moon doesn't" {
   var census = Census(5)
@@ -25,6 +28,17 @@ test "pieces that fall back together are one piece, whichever name they end up w
   census = census_after(["aaaaaaaabbbbbb", "aaaaccccbbbbbb", "aaaaaaaaaaaaaa"])
   expect census.members(1).size == 14
   expect Verdict.of(census, 12, true) == :clean
+}
+
+test "an asteroid that comes apart as it leaves isn't in one piece" {
+  var flight = Flight(encounters.all[2])
+  while not flight.is_over {
+    if flight.steps == 10 * 60 { flight.send_tug(flight.tracks[0].bulk.at + vec2(1, -17)) }
+    if flight.steps == 23 * 60 { flight.recall_tug() }
+    flight.step()
+  }
+
+  expect Verdict.of(flight.census, 12, true) == :scattered
 }
 
 test "each title goes with its number of stars" {

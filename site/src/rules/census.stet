@@ -121,6 +121,15 @@ pub fn Census.settle(edit self, stone: Size, fate: Fate) {
   if @entries[stone].fate == :flying { @entries[stone].fate = fate }
 }
 
+// No stone has escaped from a clump that's still in flight.
+pub spec fn Census.clumps_escape_whole(self) -> Bool {
+  every gone in @entries {
+    gone.fate != :escaped
+      or gone.is_loose
+      or every other in @entries { other.clump() != gone.family }
+  }
+}
+
 // Takes in a survey of which stones are touching. Clumps that touch become one at once, and a
 // clump splits when its parts have been apart in every survey that the watch remembers.
 pub fn Census.regroup(edit self, survey: Grouping) {

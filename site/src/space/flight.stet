@@ -49,6 +49,8 @@ pub type Flight {
   // The stones that move are just those that the census has in flight, and each is there once.
   claim lists_flying(@stones, @census)
   claim every stone in @stones { @census.entries[stone.id].fate == :flying }
+  // Escaping is no way round the wait for a split.
+  claim @census.clumps_escape_whole()
 
 // Whether these stones are in order, and include every one that's in flight.
 spec fn lists_flying(stones: [Stone], census: Census) -> Bool {

@@ -24,6 +24,7 @@ These are proved of the census in site/src/rules, which other code can only chan
 
 These are proved of the pass and its figures:
 - The stones that move are just those that the census has in flight, each once.
+- A clump escapes whole. No stone escapes from one that stays in flight, so escaping is no way round the wait for a split.
 - While any is in flight, there's a survey at every sixth step, so 21 of them span 120 steps.
 - A pass ends just when the rule below says, counting 60 steps to a second. Before 200 seconds, it's never called off while a forecast says that stones will hit or graze.
 - If the tug's clump has gone when the forecasts are renewed, the tug is sent to the clump that swallowed it if that's still in flight, and otherwise home.
@@ -45,7 +46,7 @@ The proofs stop at the physics, and at what the views do with those figures. The
 - The asteroid ends in one piece if every stone is in the same clump, or was when it landed or escaped. Pieces that fall back together count, under any name.
 - The best stars for an encounter are kept only from passes in which you used the tug, and the autopilot had no turn.
 - A stone on a moon counts as landed, and as having missed the planet.
-- Stones have escaped once they're well clear and leaving at escape speed, or very far away. Those caught in orbit stay in flight.
+- Stones have escaped once they're well clear and leaving at escape speed, or very far away. A clump with a gap in it first waits until the gap has closed or become a split. Those caught in orbit stay in flight.
 - A pass ends when no stone is in flight, or after 200 seconds. If nothing is forecast to hit or graze, it's called off after 100, or after 60 with at most 30 stones left. A forecast looks 90 seconds ahead. Any stones that are left go on moving, and the tally follows them.
 - The physics is tuned for play. Moons are very dense, near stones pull on each other harder than points would, and the tug has no pull at its dock and collides with nothing.
 

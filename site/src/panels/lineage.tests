@@ -25,9 +25,13 @@ test "a new clump's story gives the second that it appeared in, and the clump th
     if flight.census.clumps.size == before.clumps.size { continue }
     for story in stories(flight)[before.clumps.size..] {
       expect F32(story.born_second) == (flight.time() + 0.001).floor()
-      members = flight.census.members(story.id)
-      expect story.flying == members.size
-      expect members.any(stone => before.entries[stone].family == story.parent)
+      expect story.flying == flight.census.members(story.id).size
+
+      // A clump may escape in the survey that it's born in, so its stones needn't be in flight.
+      own = List
+        .filled_by(180, stone => stone)
+        .filter(stone => flight.census.entries[stone].family == story.id)
+      expect own.any(stone => before.entries[stone].family == story.parent)
     }
   }
 

@@ -121,6 +121,33 @@ pub fn Census.settle(edit self, stone: Size, fate: Fate) {
   if @entries[stone].fate == :flying { @entries[stone].fate = fate }
 }
 
+// Lets these stones escape, or returns false if they would leave some of a clump behind.
+pub fn Census.release(edit self, stones: [Size]) -> Bool {
+  require every stone in stones { stone < @original }
+  claim result == every stone in stones {
+    clump = (old @entries)[stone].clump()
+    every other, entry in old @entries {
+      clump is none or entry.clump() != clump or stones.has(other)
+    }
+  }
+
+  claim identical(self, Census { ..old self, entries: @entries })
+  claim every stone, before in old @entries {
+    is_released = result and stones.has(stone) and before.fate == :flying
+    @entries[stone] == (if is_released { Entry { ..before, fate: :escaped } } else { before })
+  }
+
+  claim if old @clumps_escape_whole() { @clumps_escape_whole() }
+
+  for other, entry in @entries {
+    if stones.has(other) or entry.clump() is none { continue }
+    if stones.any(stone => @entries[stone].clump() == entry.clump()) { return false }
+  }
+
+  for stone in stones { @settle(stone, :escaped) }
+  true
+}
+
 // No stone has escaped from a clump that's still in flight.
 pub spec fn Census.clumps_escape_whole(self) -> Bool {
   every gone in @entries {

@@ -83,6 +83,14 @@ test "a stone lands or escapes only once, and leaves its clump" {
   expect census.members(0) == [3, 4, 5, 6]
 }
 
+test "a loose stone or a whole clump can escape, and part of a clump can't" {
+  var census = Census(10)
+  census.see("aaaaabbbbc", times: 21)
+  expect not census.release([0, 1, 2, 3]) and census.picture() == "000001111."
+  expect census.release([9]) and census.release([5, 6, 7, 8])
+  expect census.tally() == Tally { flying: 5, landed: 0, escaped: 5 }
+}
+
 type Letter = u8 where it < 3
 type Repeats = Int where 1 <= it <= 25
 

@@ -201,7 +201,7 @@ fn Flight.land_stones(edit self) -> List<Event> {
   events
 }
 
-// Stones that touch escape together, so that a clump isn't eaten away as it crosses the line.
+// Stones that touch escape together. A clump with a gap in it waits until it has closed or split.
 fn Flight.survey(edit self) -> List<Event> {
   claim @census.surveys_taken == old @census.surveys_taken + 1 and @stones.size <= old @stones.size
 
@@ -210,13 +210,13 @@ fn Flight.survey(edit self) -> List<Event> {
   var events = List<Event>()
   groups = touching.groups(id => @census.entries[id].fate == :flying)
   for group in groups {
-    invariant lists_flying(@stones, @census)
+    invariant lists_flying(@stones, @census) and @census.clumps_escape_whole()
 
     stones = @stones.filter(stone => touching.leaders[stone.id] == touching.leaders[group[0]])
     bulk = heap.Bulk.of(stones)
     if not has_escaped(bulk.at, bulk.velocity) { continue }
+    if not @census.release(stones.map(stone => stone.id)) { continue }
     for stone in stones {
-      @census.settle(stone.id, :escaped)
       events.push(:escaped(Stone { ..stone, velocity: bulk.velocity }))
     }
   }

@@ -300,6 +300,20 @@ test "the fifth encounter waives staying whole, and its stars outlast a worse pa
   expect tab.texts(css("option"))[4] == "5. String of pearls ★ ★ ★"
 }
 
+test "a stone that comes down after the tally takes back the stars of its pass" {
+  set_time_limit(720s)
+  tab = open_page()
+  tab.set_gpu_drawing(false)
+  tab.type("Encounter", "5. String of pearls")
+  tab.press_in("Pause", "up")
+  for _ in 0..9 { tab.press("left") }
+  expect finish_pass(tab) == "Not a scratch"
+  expect tab.texts(css("option"))[4] == "5. String of pearls ★ ★ ★"
+  wait(116s)
+  expect tab.texts(css(".tally h2")) == ["Singed, but still here"]
+  expect tab.texts(css("option"))[4] == "5. String of pearls ★"
+}
+
 test "a miss in pieces has two stars, which aren't kept if the autopilot had a turn" {
   set_time_limit(720s)
   tab = open_page()

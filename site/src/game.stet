@@ -1,5 +1,6 @@
 // The page's state, and the ways in which it can change.
 import shading { Vec2 }
+import ./scoreboard { Scoreboard }
 import ./space/encounters
 import ./space/flight { steps_a_second }
 import ./space/pilot
@@ -23,8 +24,8 @@ pub live verdict = Verdict.of(
   encounters.all[@encounter].can_stay_whole,
 )
 
-// The most stars that the player has earned in each encounter, without the autopilot's help.
-pub var best_stars = List.filled(encounters.all.size, 0)
+// A pass only scores if the player used the tug, without the autopilot's help.
+pub var scores = Scoreboard(encounters.all.size)
 var was_helped = false
 var has_ever_steered = false
 
@@ -66,9 +67,7 @@ pub fn advance(seconds: F64) {
 }
 
 fn linger(seconds: F64) {
-  if not @was_helped and @world.flight.tug.fuel < 1 {
-    @best_stars[@encounter] = max(@best_stars[@encounter], @verdict.stars)
-  }
+  if not @was_helped and @world.flight.tug.fuel < 1 { @scores.score(@encounter, @verdict.stars) }
 
   @is_fast = false
   @seconds_since_end += seconds

@@ -28,7 +28,7 @@ pub view Heading() {
     <select aria-label="Encounter" value={game.encounter} on.change={game.begin(value)}>
       for number, encounter in encounters.all key number {
         <option value="{number}">
-          "{number + 1}. {encounter.title}{" ★".repeat(game.best_stars[number])}"
+          "{number + 1}. {encounter.title}{" ★".repeat(game.scores.best[number])}"
         </option>
       }
     </select>

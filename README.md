@@ -29,6 +29,7 @@ These are proved of the pass and its figures:
 - A pass ends just when the rule below says, counting 60 steps to a second. Before 200 seconds, it's never called off while a forecast says that stones will hit or graze.
 - If the tug's clump has gone when the forecasts are renewed, the tug is sent to the clump that swallowed it if that's still in flight, and otherwise home.
 - Given the census, the number of survivors and whether the waiver applies, each star is given exactly when "Playing" says, and needs the ones before it.
+- Of the verdicts that the scoreboard is given for a pass, only the last counts, and none costs the stars of an earlier pass.
 - The final tally counts each stone once, under its clump and its fate, and adds up to the original asteroid. "Missed the planet" is all that are neither on it nor in flight.
 - The family tree is handed every clump, with the census's parent and second of birth.
 
@@ -37,7 +38,7 @@ The proofs stop at the physics, and at what the views do with those figures. The
 - Which part keeps the name in a split or a merge.
 - That each survey renews the forecast of every clump and loose stone, from its own stones, and that it comes true.
 - The physics: a gentle tow keeps the heap whole, a hard pull or a moon tears it, and the tug goes where it's sent. Each encounter is a disaster if it's left alone, and the autopilot can win each.
-- Which dinosaurs die, which encounter has the waiver, and which stars are kept.
+- Which dinosaurs die, which encounter has the waiver, and which passes and verdicts reach the scoreboard.
 - What the page shows. Its tests read the panels, including a tally with all four fates and a tree with grandchildren. They look in the picture for the stones, tug, paths, trails, planet, moon, trees, dinosaurs, fire and bones. They use a software GPU, and the page hasn't been tried on a real one.
 
 ## Where the brief was silent
@@ -47,7 +48,7 @@ The proofs stop at the physics, and at what the views do with those figures. The
 - The best stars for an encounter are kept only from passes in which you used the tug, and the autopilot had no turn.
 - A stone on a moon counts as landed, and as having missed the planet.
 - Stones have escaped once they're well clear and leaving at escape speed, or very far away. A clump with a gap in it first waits until the gap has closed or become a split. Those caught in orbit stay in flight.
-- A pass ends when no stone is in flight, or after 200 seconds. If nothing is forecast to hit or graze, it's called off after 100, or after 60 with at most 30 stones left. A forecast looks 90 seconds ahead. Any stones that are left go on moving, and the tally follows them.
+- A pass ends when no stone is in flight, or after 200 seconds. If nothing is forecast to hit or graze, it's called off after 100, or after 60 with at most 30 stones left. A forecast looks 90 seconds ahead. Any stones that are left go on moving, and the tally and the pass's stars follow them until another pass begins.
 - The physics is tuned for play. Moons are very dense, near stones pull on each other harder than points would, and the tug has no pull at its dock and collides with nothing.
 
 ## The code

@@ -84,6 +84,7 @@ pub fn begin(number: Int) {
   (@encounter, @world) = (number, World(encounters.all[number]))
   (@is_paused, @is_fast, @held_at) = (false, false, none)
   (@was_helped, @seconds_since_end, @is_tally_dismissed) = (false, 0.0, false)
+  @scores.begin_pass()
   resize(aspect)
 }
 

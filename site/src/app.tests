@@ -280,6 +280,25 @@ test "the family tree shows a grandchild under its own parent, and when each clu
   expect tab.texts(css(".story small")) == ["at 12 s", "at 12 s", "at 15 s", "at 16 s"]
 }
 
+// Starts again, and pulls the asteroid into several clumps.
+fn tear_it_afresh(tab: BrowserTab) {
+  tab.set_gpu_drawing(false)
+  tab.click("Start again")
+  press(tab, 135, 145)
+  tab.press("f")
+  wait(4s)
+}
+
+test "a branch that was closed in one pass doesn't hide the clumps of the next" {
+  set_time_limit(720s)
+  tab = open_page()
+  tear_it_afresh(tab)
+  tab.press_in(css("[role=tree]"), "left")
+  expect tab.texts(css(".story b")) == ["Chicxulub"]
+  tear_it_afresh(tab)
+  expect tab.texts(css(".story b")).has("Flint")
+}
+
 // Runs the pass to its end, and gives the tally's title.
 fn finish_pass(tab: BrowserTab) -> Text {
   tab.click("Fast forward")

@@ -299,6 +299,25 @@ test "a branch that was closed in one pass doesn't hide the clumps of the next" 
   expect tab.texts(css(".story b")).has("Flint")
 }
 
+// What the panels say, and which of their parts are marked.
+fn panels_of(tab: BrowserTab) -> (List<Text>, List<Text>) {
+  marked = css(".chosen, [aria-selected=true], [aria-expanded=false], [aria-pressed=true]")
+  (tab.texts(css(".panel, .heading p, .tag")), tab.texts(marked))
+}
+
+test "a new pass looks the same, whatever was done in the one before" {
+  set_time_limit(720s)
+  tab = open_page()
+  tear_it_afresh(tab)
+  expected = panels_of(tab)
+  for keys in ["left", "home enter", "end enter"] {
+    for key in keys.words() { tab.press_in(css("[role=tree]"), key) }
+    tab.click("Pause")
+    tear_it_afresh(tab)
+    expect panels_of(tab) == expected
+  }
+}
+
 // Runs the pass to its end, and gives the tally's title.
 fn finish_pass(tab: BrowserTab) -> Text {
   tab.click("Fast forward")

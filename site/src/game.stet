@@ -10,6 +10,7 @@ import ./world { World }
 // The encounter's place in the list of them all.
 pub var encounter = 0
 pub var world = World(encounters.all[0])
+pub var pass_number = 1
 
 pub var has_autopilot = false
 pub var is_paused = false
@@ -84,6 +85,7 @@ pub fn begin(number: Int) {
   (@encounter, @world) = (number, World(encounters.all[number]))
   (@is_paused, @is_fast, @held_at) = (false, false, none)
   (@was_helped, @seconds_since_end, @is_tally_dismissed) = (false, 0.0, false)
+  @pass_number += 1
   @scores.begin_pass()
   resize(aspect)
 }

@@ -10,6 +10,17 @@ import ./lineage { Story, name_of }
 // The id of the row that was last chosen in the tree, whose name tag stands out.
 var chosen: Text? = none
 
+// A branch is open unless someone has closed it, so that a new clump shows at once.
+var closed = List<Text>()
+
+// Each pass gives the same ids to clumps of its own.
+task forget_rows {
+  restart on game.pass_number
+
+  @chosen = none
+  @closed = []
+}
+
 live stories = lineage.stories(game.world.flight)
 
 pub view FamilyTree() {
@@ -19,8 +30,6 @@ pub view FamilyTree() {
     story => story.parent.map(id => "{id}"),
   )
 
-  // A branch is open unless someone has closed it, so that a new clump shows at once.
-  var closed = List<Text>()
   live branches = @stories.filter_map(story => story.parent.map(id => "{id}"))
   live tree = tree_view.tree(
     @outline,

@@ -182,6 +182,16 @@ test "the keys steer the tug, and the prompt follows what it's doing" {
   expect tab.is_visible("Nothing is on course.") and tab.is_disabled("Let go")
 }
 
+test "a tug that's far away isn't blamed for a moon's tide" {
+  set_time_limit(720s)
+  tab = open_page()
+  tab.set_gpu_drawing(false)
+  tab.type("Encounter", "5. String of pearls")
+  press(tab, 700, 350)
+  wait(3s)
+  expect tab.texts(css(".prompt")) == ["180 stones are in danger of hitting."]
+}
+
 test "the tug follows a drag, and not a pointer that's only passing" {
   set_time_limit(720s)
   tab = open_page()

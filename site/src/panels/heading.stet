@@ -1,17 +1,17 @@
 // The title, the choice of encounter, and a line that says what to do next.
 import ../game
 import ../space/encounters
+import ../space/flight { Flight }
 
-live prompt: Text = {
-  flight = game.world.flight
+fn prompt_for(flight: Flight, has_autopilot: Bool) -> Text {
   is_towing = flight.station is not none
   if flight.is_over {
     "The pass is over. Start again, or choose another asteroid."
-  } else if game.has_autopilot {
+  } else if has_autopilot {
     "The autopilot has the tug. Press the sky to take over."
   } else if flight.tug.fuel == 1 and not is_towing {
     "Press beside the asteroid to send the tug there."
-  } else if is_towing and game.strain > 1 {
+  } else if is_towing and flight.worst_strain() > 1 {
     "It's coming apart! Back the tug away."
   } else if flight.threat() == 0 {
     if is_towing { "Nothing is on course now. You can let go." } else { "Nothing is on course." }
@@ -35,6 +35,6 @@ pub view Heading() {
     <p class="advice" class.heeded={game.world.flight.tug.fuel < 1}>
       {encounters.all[game.encounter].advice}
     </p>
-    <p class="prompt" role="status">{@prompt}</p>
+    <p class="prompt" role="status">{prompt_for(game.world.flight, game.has_autopilot)}</p>
   </header>
 }

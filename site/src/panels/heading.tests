@@ -1,0 +1,16 @@
+import shading { vec2 }
+
+test "the player is only told to back away a tug that's near some stone" {
+  var flight = Flight(encounters.all[each(0..encounters.all.size)])
+  height: F32 = each(12.0, 70.0)
+  flight.send_tug(flight.tracks[0].bulk.at - vec2(0, height))
+  var was_told = false
+  while flight.can_tow() {
+    for _ in 0..30 { flight.step() }
+    if not prompt_for(flight, false).contains("Back the tug away") { continue }
+    expect flight.stones.any(stone => (stone.at - flight.tug.at).length() < 20)
+    was_told = true
+  }
+
+  expect was_told == (height == 12)
+}

@@ -11,7 +11,7 @@ fn prompt_for(flight: Flight, has_autopilot: Bool) -> Text {
     "The autopilot has the tug. Press the sky to take over."
   } else if flight.tug.fuel == 1 and not is_towing {
     "Press beside the asteroid to send the tug there."
-  } else if is_towing and flight.worst_strain() > 1 {
+  } else if is_towing and flight.is_tug_tearing() {
     "It's coming apart! Back the tug away."
   } else if flight.threat() == 0 {
     if is_towing { "Nothing is on course now. You can let go." } else { "Nothing is on course." }

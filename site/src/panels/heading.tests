@@ -14,3 +14,15 @@ test "the player is only told to back away a tug that's near some stone" {
 
   expect was_told == (height == 12)
 }
+
+test "a narrow miss by way of a tide isn't called safe, since much of it goes on to hit" {
+  var flight = Flight(encounters.all[4])
+  for _ in 0..240 { flight.step() }
+  flight.send_tug(flight.tracks[0].bulk.at + vec2(-1, -16))
+  for _ in 0..300 { flight.step() }
+  flight.recall_tug()
+  prompt = prompt_for(flight, false)
+  while not flight.is_over { flight.step() }
+  expect flight.census.count(:on_planet) > 40
+  expect prompt == "Nothing is on course, but a moon's tide may change that."
+}

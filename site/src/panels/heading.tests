@@ -1,4 +1,5 @@
 import shading { vec2 }
+import ./lineage
 
 test "the player is only told to back away a tug that's near some stone" {
   var flight = Flight(encounters.all[each(0..encounters.all.size)])
@@ -25,4 +26,17 @@ test "a narrow miss by way of a tide isn't called safe, since much of it goes on
   while not flight.is_over { flight.step() }
   expect flight.census.count(:on_planet) > 40
   expect prompt == "Nothing is on course, but a moon's tide may change that."
+}
+
+test "the all-clear is never given while the family tree warns of a hit, a graze or a tide" {
+  var flight = Flight(encounters.all[each(0..encounters.all.size)])
+  flight.send_tug(flight.tracks[0].bulk.at + each(vec2(0, -19), vec2(0, 19)))
+  all_clears = ["Nothing is on course.", "Nothing is on course now. You can let go."]
+  while not flight.is_over {
+    for _ in 0..30 { flight.step() }
+    if not all_clears.has(prompt_for(flight, false)) { continue }
+    for story in lineage.stories(flight) {
+      expect not story.is_threat and not story.news.contains("tide")
+    }
+  }
 }

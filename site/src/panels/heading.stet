@@ -5,6 +5,7 @@ import ../space/flight { Flight }
 
 fn prompt_for(flight: Flight, has_autopilot: Bool) -> Text {
   is_towing = flight.station is not none
+  meets_tide = flight.tracks.any(track => track.clump is not none and track.forecast.meets_tide)
   if flight.is_over {
     "The pass is over. Start again, or choose another asteroid."
   } else if has_autopilot {
@@ -13,6 +14,8 @@ fn prompt_for(flight: Flight, has_autopilot: Bool) -> Text {
     "Press beside the asteroid to send the tug there."
   } else if is_towing and flight.is_tug_tearing() {
     "It's coming apart! Back the tug away."
+  } else if flight.threat() == 0 and meets_tide {
+    "Nothing is on course, but a moon's tide may change that."
   } else if flight.threat() == 0 {
     if is_towing { "Nothing is on course now. You can let go." } else { "Nothing is on course." }
   } else if flight.tug.fuel == 0 {

@@ -206,6 +206,19 @@ test "the tug follows a drag, and not a pointer that's only passing" {
   expect tab.is_visible("It's coming apart! Back the tug away.")
 }
 
+test "the key for letting go works while the pointer is held down" {
+  set_time_limit(720s)
+  tab = open_page()
+  tab.set_gpu_drawing(false)
+  tab.point_at(css("canvas"), 135, 95)
+  tab.pointer_down()
+  wait(1s)
+  tab.press("x")
+  wait(200ms)
+  tab.pointer_up()
+  expect tab.is_disabled("Let go")
+}
+
 test "the arrow keys in the family tree leave the tug alone" {
   set_time_limit(720s)
   tab = open_page()

@@ -219,6 +219,27 @@ test "the key for letting go works while the pointer is held down" {
   expect tab.is_disabled("Let go")
 }
 
+type Steering = pressing | dragging | keys
+
+test "however the tug was being steered, the next order for it stands" {
+  set_time_limit(720s)
+  tab = open_page()
+  tab.set_gpu_drawing(false)
+  for order in ["a", "x"] {
+    for steering in Steering.all {
+      tab.point_at(css("canvas"), 135, 95)
+      if steering == :keys { tab.press("up") } else { tab.pointer_down() }
+      wait(200ms)
+      tab.press(order)
+      if steering == :dragging { tab.point_at(css("canvas"), 140, 90) }
+      wait(600ms)
+      expect tab.attribute("Autopilot", "aria-pressed") == "{order == "a"}"
+      expect tab.is_disabled("Let go") == (order == "x")
+      if steering != :keys { tab.pointer_up() }
+    }
+  }
+}
+
 test "the arrow keys in the family tree leave the tug alone" {
   set_time_limit(720s)
   tab = open_page()

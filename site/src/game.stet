@@ -93,7 +93,7 @@ pub fn begin(number: Int) {
 pub fn begin_next() { begin((@encounter + 1) % encounters.all.size) }
 pub fn dismiss_tally() { @is_tally_dismissed = true }
 
-pub fn toggle_autopilot() { @has_autopilot = not @has_autopilot }
+pub fn toggle_autopilot() { (@has_autopilot, @held_at) = (not @has_autopilot, none) }
 pub fn toggle_pause() { @is_paused = not @is_paused }
 pub fn toggle_speed() { @is_fast = not @is_fast }
 pub fn show_help(is_shown: Bool) { @shows_help = is_shown }
@@ -123,7 +123,7 @@ pub fn nudge(in_window: Vec2) {
 }
 
 pub fn recall_tug() {
-  @has_autopilot = false
+  (@has_autopilot, @held_at) = (false, none)
   @world.flight.recall_tug()
 }
 

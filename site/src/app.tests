@@ -4,9 +4,10 @@ with test_tabs
 
 // In a window of this size, the first picture has 5 pixels to a unit. The asteroid's center is at
 // (135, 190), and the planet's is at (695, 260).
-fn open_page(width: Int = 875, height: Int = 500) -> BrowserTab {
+fn open_page(width: Int = 875, height: Int = 500, has_touch: Bool = false) -> BrowserTab {
   tab = open_blank_tab()
   tab.add_gpu()
+  if has_touch { tab.add_touch_screen() }
   tab.resize(width, height)
   tab.set_frame_rate(10)
   tab.visit("/")
@@ -202,6 +203,19 @@ test "the tug follows a drag, and not a pointer that's only passing" {
   wait(3s)
   expect tab.is_visible("180 stones are in danger of hitting.")
   tab.point_at(css("canvas"), 155, 240)
+  wait(1s)
+  expect tab.is_visible("It's coming apart! Back the tug away.")
+}
+
+test "a drag goes on after a second finger brushes the screen" {
+  set_time_limit(720s)
+  tab = open_page(has_touch: true)
+  tab.set_gpu_drawing(false)
+  tab.finger_down(css("canvas"), 135, 300)
+  tab.finger_down(css("canvas"), 100, 320, finger: 2)
+  tab.finger_up(finger: 2)
+  wait(3s)
+  tab.finger_move(css("canvas"), 155, 240)
   wait(1s)
   expect tab.is_visible("It's coming apart! Back the tug away.")
 }

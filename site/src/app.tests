@@ -220,6 +220,30 @@ test "a drag goes on after a second finger brushes the screen" {
   expect tab.is_visible("It's coming apart! Back the tug away.")
 }
 
+type OtherFinger = stays_off | taps | rests | slides
+
+test "the tug obeys the first finger, whatever another does" {
+  set_time_limit(720s)
+  tab = open_page(has_touch: true)
+  tab.set_gpu_drawing(false)
+  var dials = List<(Text?, Text?)>()
+  for other in OtherFinger.all {
+    tab.press("r")
+    tab.finger_down(css("canvas"), 135, 300)
+    if other != :stays_off { tab.finger_down(css("canvas"), 500, 250, finger: 2) }
+    if other == :taps { tab.finger_up(finger: 2) }
+    wait(2s)
+    tab.finger_move(css("canvas"), 155, 270)
+    if other == :slides { tab.finger_move(css("canvas"), 520, 250, finger: 2) }
+    wait(1s)
+    dials.push((tab.attribute(css("#fuel"), "value"), tab.attribute(css("#strain"), "value")))
+    if other is :rests | :slides { tab.finger_up(finger: 2) }
+    tab.finger_up()
+  }
+
+  expect dials == List.filled(4, dials[0]) and dials[0].0 != "1.00"
+}
+
 test "the key for letting go works while the pointer is held down" {
   set_time_limit(720s)
   tab = open_page()

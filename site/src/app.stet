@@ -52,10 +52,10 @@ view Page() {
       role="img"
       aria-label="A heap of stones falls toward a small planet where dinosaurs live."
       on.mount={@screen = element}
-      on.pointerdown={if event.button == 0 { game.point(place_of(event)) }}
-      on.pointermove={game.drag(place_of(event))}
-      on.pointerup={game.lift()}
-      on.pointercancel={game.lift()}
+      on.pointerdown={if event.button == 0 { game.point(event.id, place_of(event)) }}
+      on.pointermove={game.drag(event.id, place_of(event))}
+      on.pointerup={game.lift(event.id)}
+      on.pointercancel={game.lift(event.id)}
     ></canvas>
     <NameTags/>
     <Heading/>

@@ -38,8 +38,9 @@ var is_tally_dismissed = false
 pub live shows_tally = @seconds_since_end >= seconds_before_tally and not @is_tally_dismissed
 pub live will_go_on = @shows_tally and (@has_autopilot or not @has_ever_steered)
 
-// Where the pointer is being held down, from (0, 0) to (1, 1) across the window.
-var held_at: Vec2? = none
+// The pointer that was pressed first, and where it's held, from (0, 0) to (1, 1) across the window.
+data Hold { pointer: Int, at: Vec2 }
+var hold: Hold? = none
 
 // Steps are all the same length, so a frame usually leaves part of one over for the next.
 var steps_owed = 0.25
@@ -49,7 +50,7 @@ const longest_frame = 0.1
 const fast_speed = 4.0
 
 pub fn advance(seconds: F64) {
-  if @held_at is some(at) { point(at) }
+  if @hold is some(hold) { point(hold.pointer, hold.at) }
   if @is_paused or @shows_help { return }
 
   speed = if @is_fast { fast_speed } else { 1.0 }
@@ -83,7 +84,7 @@ pub fn resize(aspect: F32) { @world.camera.aspect = aspect }
 pub fn begin(number: Int) {
   aspect = @world.camera.aspect
   (@encounter, @world) = (number, World(encounters.all[number]))
-  (@is_paused, @is_fast, @held_at) = (false, false, none)
+  (@is_paused, @is_fast, @hold) = (false, false, none)
   (@was_helped, @seconds_since_end, @is_tally_dismissed) = (false, 0.0, false)
   @pass_number += 1
   @scores.begin_pass()
@@ -93,23 +94,26 @@ pub fn begin(number: Int) {
 pub fn begin_next() { begin((@encounter + 1) % encounters.all.size) }
 pub fn dismiss_tally() { @is_tally_dismissed = true }
 
-pub fn toggle_autopilot() { (@has_autopilot, @held_at) = (not @has_autopilot, none) }
+pub fn toggle_autopilot() { (@has_autopilot, @hold) = (not @has_autopilot, none) }
 pub fn toggle_pause() { @is_paused = not @is_paused }
 pub fn toggle_speed() { @is_fast = not @is_fast }
 pub fn show_help(is_shown: Bool) { @shows_help = is_shown }
 
 // ## Steering
 
-pub fn point(in_window: Vec2) {
-  @held_at = in_window
+pub fn point(pointer: Int, in_window: Vec2) {
+  if @hold is some(hold) and hold.pointer != pointer { return }
+  @hold = Hold { pointer, at: in_window }
   send_tug(@world.camera.to_space(in_window))
 }
 
-pub fn drag(in_window: Vec2) {
-  if @held_at is not none { point(in_window) }
+pub fn drag(pointer: Int, in_window: Vec2) {
+  if @hold?.pointer == pointer { point(pointer, in_window) }
 }
 
-pub fn lift() { @held_at = none }
+pub fn lift(pointer: Int) {
+  if @hold?.pointer == pointer { @hold = none }
+}
 
 // Moves the tug a little, in a direction across the window. If it's at its dock, it goes to a safe
 // distance on that side of the largest clump.
@@ -123,7 +127,7 @@ pub fn nudge(in_window: Vec2) {
 }
 
 pub fn recall_tug() {
-  (@has_autopilot, @held_at) = (false, none)
+  (@has_autopilot, @hold) = (false, none)
   @world.flight.recall_tug()
 }
 

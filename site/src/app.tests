@@ -164,6 +164,15 @@ test "time stops for a pause and for the help, and runs four times as fast on re
   expect news(tab) == "hits in 39 s"
 }
 
+test "holding P a little too long still pauses" {
+  set_time_limit(720s)
+  tab = open_page()
+  tab.key_down("p")
+  tab.key_repeat("p")
+  tab.key_up("p")
+  expect tab.attribute("Pause", "aria-pressed") == "true"
+}
+
 test "the keys steer the tug, and the prompt follows what it's doing" {
   set_time_limit(720s)
   tab = open_page()

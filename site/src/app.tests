@@ -173,6 +173,27 @@ test "holding P a little too long still pauses" {
   expect tab.attribute("Pause", "aria-pressed") == "true"
 }
 
+test "a held key only repeats if it moves the tug" {
+  set_time_limit(720s)
+  tab = open_page()
+  tab.set_gpu_drawing(false)
+  for command in commands.all {
+    has_repeated = after_holding(tab, command.keys, 0) != after_holding(tab, command.keys, 9)
+    expect (command.keys, has_repeated) == (command.keys, command.label.starts_with("Move"))
+  }
+}
+
+// What shows once a key has been held in a new pass, for this many repeats.
+fn after_holding(tab: BrowserTab, key: Str, repeats: Int) -> ((List<Text>, List<Text>), Text?) {
+  for reset in ["escape", "x", "r"] { tab.press(reset) }
+  tab.key_down(key)
+  wait(2s)
+  for _ in 0..repeats { tab.key_repeat(key) }
+  tab.key_up(key)
+  wait(1s)
+  (panels_of(tab), tab.attribute(css("#strain"), "value"))
+}
+
 test "the keys steer the tug, and the prompt follows what it's doing" {
   set_time_limit(720s)
   tab = open_page()

@@ -22,6 +22,7 @@ var listener = Listener()
 
 pub fn press(event: KeyEvent) {
   order = @listener.press(event, all) else return
+  if event.repeat and order is not :up | :down | :left | :right { return }
   match order {
     :up => game.nudge(vec2(0, -1))
     :down => game.nudge(vec2(0, 1))

@@ -149,6 +149,9 @@ pub fn Flight.tug_goal(self) -> (Vec2, Vec2) {
 pub fn Flight.step(edit self) -> ignorable List<Event> {
   claim @steps == old @steps + 1
 
+  // The census's stones add up to the same asteroid all through the pass.
+  claim @census.original == old @census.original
+
   // There's a survey at every sixth step, so the 21 that it takes to split a clump span 120 steps.
   claim @stones.is_empty()
     or @census.surveys_taken == old @census.surveys_taken + Int(@steps % 6 == 0)
@@ -180,7 +183,11 @@ pub fn Flight.step(edit self) -> ignorable List<Event> {
 
 spec fn Flight.is_time_up(self) -> Bool {
   seconds = @steps / 60
-  seconds >= 200 or (@threat() == 0 and (seconds >= 100 or (seconds >= 60 and @stones.size <= 30)))
+  is_clear = every track in @tracks {
+    track.stone_count == 0 or track.forecast.outlook is not :hits | :grazes
+  }
+
+  seconds >= 200 or (is_clear and (seconds >= 100 or (seconds >= 60 and @stones.size <= 30)))
 }
 
 fn Flight.move_stones(edit self) {

@@ -92,7 +92,7 @@ pub fn Flight.strain_on(self, stone: Stone) -> F32 {
 
 fn Flight.strain_from(self, stone: Stone, pull_at: fn(Vec2) -> Vec2) -> F32 {
   clump = @census.entries[stone.id].clump() else return 0
-  track = @track_of(clump) else return 0
+  track = @track_of(clump) else panic("a clump in flight has a track")
   center = track.bulk.at
   tide = pull_at(stone.at) - pull_at(center)
   max(tide.dot((stone.at - center).normalize_or_zero()), 0) / breaking_tide
@@ -135,12 +135,10 @@ fn Flight.extent(self, track: Track, bearing: Vec2) -> F32 {
 // Where the tug is bound for, and how fast that place is moving.
 pub fn Flight.tug_goal(self) -> (Vec2, Vec2) {
   station = @station else return (dock, Vec2.zero())
-  if station.clump is some(clump) and @track_of(clump) is some(track) {
-    distance = @extent(track, station.bearing) + station.gap
-    return (track.bulk.at + station.bearing * distance, track.bulk.velocity)
-  }
-
-  (station.bearing * station.gap, Vec2.zero())
+  clump = station.clump else return (station.bearing * station.gap, Vec2.zero())
+  track = @track_of(clump) else panic("the tug's clump is in flight")
+  distance = @extent(track, station.bearing) + station.gap
+  (track.bulk.at + station.bearing * distance, track.bulk.velocity)
 }
 
 // ## Moving on

@@ -40,7 +40,8 @@ pub fn Almanac.forecast(self, bulk: Bulk) -> Forecast {
     if ending is not none { break }
   }
 
-  clearance = (path.map(point => point.length()).min() else 0) - planet_radius - bulk.radius
+  nearest = path.map(point => point.length()).min() else panic("a path has a start")
+  clearance = nearest - planet_radius - bulk.radius
   outlook: Outlook = if ending != :hits and clearance < 0 { :grazes } else { ending else :orbits }
   Forecast { path, outlook, clearance, meets_tide }
 }

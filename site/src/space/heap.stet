@@ -113,6 +113,7 @@ pub fn Bulk.of(stones: [Stone]) -> Bulk {
     velocity += stone.velocity * share
   }
 
-  radius = stones.map(stone => (stone.at - at).length() + stone.radius).max() else 0
+  radius = stones.map(stone => (stone.at - at).length() + stone.radius).max()
+    else panic("there are stones")
   Bulk { at, velocity, radius }
 }

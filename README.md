@@ -6,11 +6,17 @@ An asteroid is heading for a world of dinosaurs. It's only a heap of 180 stones,
     stet test    # takes a few minutes, since the page's tests draw in software
     stet prove
 
+## Open questions
+1. **Should stones that are left in orbit cost a star?** They don't until one comes down, so a player who moves on first keeps the stars. One comes down within 200 seconds after about one call-off in twelve. Holding back the stars would also punish safe orbits.
+2. **Should a green path leave a margin?** It turns green as soon as a round clump would clear the planet. Letting go at that very moment drops stones about one time in ten, and dozens if the heap then meets a moon. A margin would make each encounter take more fuel.
+3. **Should stones lost on a moon cost the third star?** They don't, however many there are, if they were still in the clump when they landed.
+4. **Should stones have to pass the outermost moon to escape?** In the last two encounters they can escape inside its orbit, and then fade out, sometimes through the moon. The tally calls those escaped. Either way they miss the planet, and waiting would make those passes longer.
+
 ## Playing
-- **Press or drag** to place the tug, or use the arrow keys. It keeps pace with the nearest clump until you **let go**, or its fuel runs out. Stones turn red when they're being pulled off.
-- Each **path** shows where a clump would go if you let go now. Red hits, orange grazes, green misses, and violet ends on a moon or stays in orbit. It treats a clump as one round body, and leaves out the pull of the other clumps, so a narrow miss can still drop a few stones.
+- **Press or drag** to place the tug, or use the arrow keys. It keeps pace with the nearest clump until you **let go**, or its fuel runs out. It doesn't follow loose stones. Stones turn red when they're being pulled off.
+- Each **path** shows where a clump would go if you let go now. Red hits, orange grazes, green misses, and violet ends on a moon or stays in orbit. It treats a clump as one round body, and leaves out the pull of the other clumps, so a narrow miss can still drop stones, and dozens if a tide stretches it. The prompt gives no all-clear while a clump's path meets a moon's tide.
 - At the end, the page **tallies** what missed. You get one star if any dinosaur lives, two if no stone hits the planet, and three if the asteroid also ends in one piece. That last is waived in the encounter that begins inside a moon's tide. Stars last until the page is reloaded.
-- There are **six encounters**. If you only watch, the first asteroid hits, and then an **autopilot** flies them all in turn. `?` lists the keys.
+- There are **six encounters**. If you only watch, the first asteroid hits, and then an **autopilot** flies them all in turn. `?` lists the keys. The list of encounters and the family tree keep the keys to themselves while they have the focus.
 
 ## The rules
 These are proved of the census in site/src/rules, which other code can only change through its methods. It learns which stones touch from *surveys*.
@@ -39,10 +45,11 @@ The proofs stop at the physics, and at what the views do with those figures. The
 - That each survey renews the forecast of every clump and loose stone, from its own stones, and that it comes true.
 - The physics: a gentle tow keeps the heap whole, a hard pull or a moon tears it, and the tug goes where it's sent. Each encounter is a disaster if it's left alone, and the autopilot can win each.
 - Which dinosaurs die, which encounter has the waiver, and which passes and verdicts reach the scoreboard.
+- The keys, the pointer and touch, and the prompt's advice.
 - What the page shows. Its tests read the panels, including a tally with all four fates and a tree with grandchildren. They look in the picture for the stones, tug, paths, trails, planet, moon, trees, dinosaurs, fire and bones. They use a software GPU, and the page hasn't been tried on a real one.
 
 ## Where the brief was silent
-- The largest part of a split keeps the name, however small it is. Each other part becomes a new clump if it has four stones or more, and otherwise loose stones, which are in no clump. Four loose stones that gather make a new clump too.
+- The largest part of a split keeps the name, however small it is. Its size includes any other stones that it joins in that same survey. Each other part becomes a new clump if it has four stones or more, and otherwise loose stones, which are in no clump. Four loose stones that gather make a new clump too.
 - Clumps that touch merge at once, under the name of the largest.
 - The asteroid ends in one piece if every stone is in the same clump, or was when it landed or escaped. Pieces that fall back together count, under any name.
 - The best stars for an encounter are kept only from passes in which you used the tug, and the autopilot had no turn.
@@ -61,6 +68,7 @@ It's all in site/src.
 | life/ | The dinosaurs, and the land that burns |
 | scene/ | The shaders. Start with picture.stet |
 | panels/ | The text and controls over the picture |
+| verdict.stet, scoreboard.stet | The stars of one pass, and the best of each encounter |
 | world.stet, game.stet, app.stet | One pass, the page's state, and the page |
 
 The page uses Stet's look, icons, dialog, tooltips, shortcuts, tree_view and data_table. It leaves out toasts, since a break-up would stack several over the sky, and the family tree already reports each split. It leaves out zoomable, since a drag steers the tug and the camera frames the scene by itself.

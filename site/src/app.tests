@@ -223,6 +223,28 @@ test "a tug that's far away isn't blamed for a moon's tide" {
   expect tab.texts(css(".prompt")) == ["180 stones are in danger of hitting."]
 }
 
+fn prompt(tab: BrowserTab) -> Text { tab.texts(css(".prompt"))[0] }
+
+// Begins an encounter, and presses these keys before its first step.
+fn open_tow(encounter: Str, keys: Str) -> BrowserTab {
+  tab = open_page()
+  tab.set_gpu_drawing(false)
+  tab.type("Encounter", encounter)
+  tab.focus("Pause")
+  for key in keys.words() { tab.press(key) }
+  tab
+}
+
+test "nobody is told to let go of a heap that a tide is still tearing" {
+  set_time_limit(720s)
+  tab = open_tow("5. String of pearls", "up up up up up right right")
+  wait(11400ms)
+  for _ in 0..32 {
+    wait(100ms)
+    expect not prompt(tab).contains("You can let go")
+  }
+}
+
 test "the tug follows a drag, and not a pointer that's only passing" {
   set_time_limit(720s)
   tab = open_page()

@@ -1,6 +1,9 @@
 import shading { vec2 }
 import ./lineage
 
+const all_clears = ["Nothing is on course.", "Nothing is on course now. You can let go."]
+const settling = "The pieces are still settling. Watch their paths."
+
 test "the player is only told to back away a tug that's near some stone" {
   var flight = Flight(encounters.all[each(0..encounters.all.size)])
   height: F32 = each(12.0, 70.0)
@@ -31,12 +34,37 @@ test "a narrow miss by way of a tide isn't called safe, since much of it goes on
 test "the all-clear is never given while the family tree warns of a hit, a graze or a tide" {
   var flight = Flight(encounters.all[each(0..encounters.all.size)])
   flight.send_tug(flight.tracks[0].bulk.at + each(vec2(0, -19), vec2(0, 19)))
-  all_clears = ["Nothing is on course.", "Nothing is on course now. You can let go."]
   while not flight.is_over {
     for _ in 0..30 { flight.step() }
     if not all_clears.has(prompt_for(flight, false)) { continue }
     for story in lineage.stories(flight) {
       expect not story.is_threat and not story.news.contains("tide")
     }
+  }
+}
+
+// A moon's dashed ring is four times as wide as the moon.
+fn has_clump_in_ring(flight: Flight) -> Bool {
+  flight.tracks.any(
+    track => track.clump is not none
+      and flight.moons.any(
+        moon => (track.bulk.at - moon.at(flight.time())).length() < 4 * moon.radius
+      )
+  )
+}
+
+test "the all-clear waits just until every clump has been out of the rings for three seconds" {
+  set_time_limit(240s)
+  var flight = Flight(encounters.all[each(0..encounters.all.size)])
+  flight.send_tug(flight.tracks[0].bulk.at + each(vec2(2, -23), vec2(-6, -19), vec2(0, 19)))
+  var was_in_ring = List<Bool>()
+  while not flight.is_over {
+    flight.step()
+    was_in_ring.push(has_clump_in_ring(flight))
+    prompt = prompt_for(flight, false)
+    if prompt != settling and not all_clears.has(prompt) { continue }
+
+    // These are this step, and the 180 before it.
+    expect (prompt == settling) == was_in_ring[max(was_in_ring.size - 181, 0)..].has(true)
   }
 }

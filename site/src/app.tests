@@ -245,6 +245,46 @@ test "nobody is told to let go of a heap that a tide is still tearing" {
   }
 }
 
+const settling = "The pieces are still settling. Watch their paths."
+const may_let_go = "Nothing is on course now. You can let go."
+
+// The last clump leaves the moon's ring at about 12 seconds.
+fn open_tow_through_tide() -> BrowserTab {
+  open_tow("5. String of pearls", "up up left left left left left left")
+}
+
+test "the all-clear comes three seconds after a tide" {
+  set_time_limit(720s)
+  tab = open_tow_through_tide()
+  wait(13s)
+  expect prompt(tab) == settling
+  wait(2500ms)
+  expect prompt(tab) == may_let_go
+}
+
+test "fast forward hurries the wait for the pieces to settle" {
+  set_time_limit(720s)
+  tab = open_tow_through_tide()
+  wait(13s)
+  tab.press("f")
+  expect prompt(tab) == settling
+  wait(600ms)
+  expect prompt(tab) == may_let_go
+}
+
+test "a pause stops the wait for the pieces to settle, and a new pass forgets it" {
+  set_time_limit(720s)
+  tab = open_tow_through_tide()
+  wait(13s)
+  tab.press("p")
+  wait(10s)
+  tab.press("p")
+  wait(1s)
+  expect prompt(tab) == settling
+  tab.press("r")
+  expect prompt(tab) == "Press beside the asteroid to send the tug there."
+}
+
 test "the tug follows a drag, and not a pointer that's only passing" {
   set_time_limit(720s)
   tab = open_page()

@@ -16,6 +16,8 @@ fn prompt_for(flight: Flight, has_autopilot: Bool) -> Text {
     "It's coming apart! Back the tug away."
   } else if flight.threat() == 0 and meets_tide {
     "Nothing is on course, but a moon's tide may change that."
+  } else if flight.threat() == 0 and flight.is_settling() {
+    "The pieces are still settling. Watch their paths."
   } else if flight.threat() == 0 {
     if is_towing { "Nothing is on course now. You can let go." } else { "Nothing is on course." }
   } else if flight.tug.fuel == 0 {

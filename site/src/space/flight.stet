@@ -23,6 +23,9 @@ table most_seconds(stones_in_flight: Int, is_threatened: Bool) -> Int {
 // This was found by towing the asteroid from various distances.
 const breaking_tide: F32 = 0.075
 
+// A heap that a tide has stretched goes on shifting for about this long, and so does its forecast.
+const seconds_to_settle = 3
+
 const north: Vec2 = vec2(0, -1)
 
 // The tug never parks nearer than this to its clump.
@@ -36,6 +39,7 @@ pub data Station { clump: ClumpId?, bearing: Vec2, gap: F32 }
 pub type Event = landed(stone: Stone, body: Body) | escaped(stone: Stone)
 
 // `stones` has only those in flight. With no station, the tug goes back to its dock.
+// `last_in_tide` is the latest step at which a clump's center was inside a moon's ring.
 pub type Flight {
   pub readonly moons: List<Moon>,
   pub readonly stones: List<Stone>,
@@ -45,6 +49,7 @@ pub type Flight {
   pub station: Station? = none,
   pub readonly steps: Size = 0,
   pub readonly is_over: Bool = false,
+  last_in_tide: Size? = none,
 }
   // The stones that move are just those that the census has in flight, and each is there once.
   claim lists_flying(@stones, @census)
@@ -67,6 +72,7 @@ pub fn Flight.new(encounter: Encounter) -> Flight {
   stones = encounter.asteroid()
   var flight = Flight { moons: encounter.moons, stones, census: Census(stones.size), tracks: [] }
   flight.follow_clumps()
+  flight.note_tide()
   flight
 }
 
@@ -77,6 +83,18 @@ pub fn Flight.sky(self) -> Sky { Sky(@moons, @time()) }
 // How many stones are in clumps, or are loose, on paths that would touch the planet.
 pub fn Flight.threat(self) -> Int {
   @tracks.sum(track => if track.forecast.outlook.is_threat() { Int(track.stone_count) } else { 0 })
+}
+
+// Whether a clump is inside a moon's ring, or was too lately for its forecast to be trusted.
+pub fn Flight.is_settling(self) -> Bool {
+  @last_in_tide is some(step) and @steps - step <= seconds_to_settle * steps_a_second
+}
+
+fn Flight.note_tide(edit self) {
+  now = @sky()
+  if @tracks.any(track => track.clump is not none and now.is_in_tide(track.bulk.at)) {
+    @last_in_tide = @steps
+  }
 }
 
 pub fn Flight.track_of(self, clump: ClumpId) -> read Track? {
@@ -176,6 +194,7 @@ pub fn Flight.step(edit self) -> ignorable List<Event> {
     @is_over = @is_over or @steps >= most_seconds(@stones.size, @threat() > 0) * steps_a_second
   }
 
+  @note_tide()
   events
 }
 

@@ -512,6 +512,19 @@ test "the fifth encounter waives staying whole, and its stars outlast a worse pa
   expect tab.texts(css("option"))[4] == "5. String of pearls ★ ★ ★"
 }
 
+test "a path stays orange until it has room to spare, and letting go then drops no stone" {
+  set_time_limit(720s)
+  tab = open_tow("6. Three sisters", "up right right")
+  skip(tab, 8500ms)
+  expect news(tab) == "will graze" and prompt(tab) == "180 stones are in danger of hitting."
+  tab.set_gpu_drawing(false)
+  wait(300ms)
+  expect prompt(tab) == may_let_go
+  tab.press("x")
+  _ = finish_pass(tab)
+  expect tab.is_visible("180 of 180 stones missed the planet, and 12 of 12 dinosaurs lived.")
+}
+
 test "a stone that comes down after the tally takes back the stars of its pass" {
   set_time_limit(720s)
   tab = open_page()

@@ -5,7 +5,18 @@ import ./heap { Bulk, Stone }
 import ./sky { Moon }
 
 // A loose stone's track has no clump.
-pub data Track { clump: ClumpId?, stone_count: Size, bulk: Bulk, forecast: Forecast }
+pub type Track {
+  pub readonly clump: ClumpId?,
+  pub readonly stone_count: Size,
+  pub bulk: Bulk,
+  pub readonly forecast: Forecast,
+}
+  claim @stone_count > 0
+  // A path that doesn't hit grazes just when it has too little room: half a unit for a clump, and
+  // none for a loose stone.
+  claim @forecast.outlook == :hits
+    or (@forecast.outlook == :grazes)
+      == (@forecast.clearance < if @clump is none { 0 } else { 0.5 })
 
 fn Track.new(clump: ClumpId?, stones: [Stone], almanac: Almanac) -> Track {
   bulk = Bulk.of(stones)

@@ -516,6 +516,7 @@ test "a path stays orange until it has room to spare, and letting go then drops 
   set_time_limit(720s)
   tab = open_tow("6. Three sisters", "up right right")
   skip(tab, 8500ms)
+  expect shows(tab, 350, 198, is_orange, reach: 8)
   expect news(tab) == "will graze" and prompt(tab) == "180 stones are in danger of hitting."
   tab.set_gpu_drawing(false)
   wait(300ms)
@@ -523,6 +524,24 @@ test "a path stays orange until it has room to spare, and letting go then drops 
   tab.press("x")
   _ = finish_pass(tab)
   expect tab.is_visible("180 of 180 stones missed the planet, and 12 of 12 dinosaurs lived.")
+}
+
+test "far from any tide, the all-clear only waits for the margin, and earns three stars" {
+  set_time_limit(720s)
+  tab = open_page()
+  tab.set_gpu_drawing(false)
+  tab.press("r")
+  tab.press("up")
+  var tenths = 0
+  while prompt(tab) != may_let_go {
+    expect prompt(tab) == "180 stones are in danger of hitting."
+    wait(100ms)
+    tenths += 1
+  }
+
+  expect 154 <= tenths <= 156
+  tab.press("x")
+  expect finish_pass(tab) == "Not a scratch" and tab.texts(css(".stars")) == ["★★★"]
 }
 
 test "a stone that comes down after the tally takes back the stars of its pass" {

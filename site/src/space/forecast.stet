@@ -27,7 +27,8 @@ pub data Forecast { path: List<Vec2>, outlook: Outlook, clearance: F32, meets_ti
 // How long it takes to reach the end of the path.
 pub fn Forecast.seconds(self) -> F32 { F32(@path.size - 1) * stride_seconds }
 
-pub fn Almanac.forecast(self, bulk: Bulk) -> Forecast {
+// A path that doesn't hit grazes if it clears the planet by less than `margin`.
+pub fn Almanac.forecast(self, bulk: Bulk, margin: F32 = 0) -> Forecast {
   var at = bulk.at, velocity = bulk.velocity, meets_tide = false
   var path: List<Vec2> = [at], ending: Outlook? = none
   for ahead in @skies {
@@ -42,7 +43,12 @@ pub fn Almanac.forecast(self, bulk: Bulk) -> Forecast {
 
   nearest = path.map(point => point.length()).min() else panic("a path has a start")
   clearance = nearest - planet_radius - bulk.radius
-  outlook: Outlook = if ending != :hits and clearance < 0 { :grazes } else { ending else :orbits }
+  outlook: Outlook = if ending != :hits and clearance < margin {
+    :grazes
+  } else {
+    ending else :orbits
+  }
+
   Forecast { path, outlook, clearance, meets_tide }
 }
 

@@ -16,6 +16,14 @@ test "the same path is a miss for a small clump and a graze for a large one" {
   expect from_the_left(25, radius: 7).outlook == :grazes
 }
 
+test "exactly the margin is enough" {
+  // With no strides, a path is only its start, which is half a unit clear of the planet.
+  bulk = Bulk { at: vec2(-20, 0), velocity: vec2(0, 0), radius: 4.5 }
+  expect Almanac { skies: [] }.forecast(bulk, margin: 0.5).outlook == :orbits
+  expect Almanac { skies: [] }.forecast(Bulk { ..bulk, radius: 4.501 }, margin: 0.5).outlook
+    == :grazes
+}
+
 test "it allows for where a moon will have got to" {
   // This moon reaches the x axis after about 18 seconds, as the stones arrive.
   crossing = from_the_left(0, moons: [Moon { orbit: 40, phase: 2.56, radius: 4 }])

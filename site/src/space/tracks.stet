@@ -4,6 +4,9 @@ import ./forecast { Almanac, Forecast }
 import ./heap { Bulk, Stone }
 import ./sky { Moon }
 
+// A forecast takes a clump as one round body, which it isn't, so its path needs this much to spare.
+const clump_margin: F32 = 0.5
+
 // A loose stone's track has no clump.
 pub type Track {
   pub readonly clump: ClumpId?,
@@ -20,7 +23,8 @@ pub type Track {
 
 fn Track.new(clump: ClumpId?, stones: [Stone], almanac: Almanac) -> Track {
   bulk = Bulk.of(stones)
-  Track { clump, stone_count: stones.size, bulk, forecast: almanac.forecast(bulk) }
+  margin = if clump is none { 0 } else { clump_margin }
+  Track { clump, stone_count: stones.size, bulk, forecast: almanac.forecast(bulk, margin) }
 }
 
 // The largest comes first.

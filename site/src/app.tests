@@ -473,6 +473,34 @@ test "a branch that was closed in one pass doesn't hide the clumps of the next" 
   expect tab.texts(css(".story b")).has("Flint")
 }
 
+test "the keys work after the pointer closes or opens a branch" {
+  set_time_limit(720s)
+  tab = open_page()
+  tear_it_afresh(tab)
+  arrow = css("[aria-level='1'] > .tree-arrow")
+  for by_touch in [false, true] {
+    for is_open in [false, true] {
+      if by_touch { tab.tap(arrow) } else { tab.click(arrow) }
+      expect tab.texts(css(".story b")).has("Flint") == is_open
+      tab.press("p")
+      expect tab.attribute("Pause", "aria-pressed") == "{not is_open}"
+    }
+  }
+}
+
+test "the keys work when the tally gives the focus back to a list that was only looked at" {
+  set_time_limit(720s)
+  tab = open_page()
+  tab.set_gpu_drawing(false)
+  tab.press("f")
+  tab.click("Encounter")
+  tab.press("escape")
+  wait(14s)
+  tab.click("Next asteroid")
+  tab.press("down")
+  expect tab.is_enabled("Let go") and tab.value("Encounter") == "1"
+}
+
 // What the panels say, and which of their parts are marked.
 fn panels_of(tab: BrowserTab) -> (List<Text>, List<Text>) {
   marked = css(".chosen, [aria-selected=true], [aria-expanded=false], [aria-pressed=true]")

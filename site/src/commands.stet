@@ -1,4 +1,5 @@
 // What the keys do. The help is drawn from the same list.
+import browser
 import shading { vec2 }
 import widgets/shortcuts { Command, Listener }
 import ./game
@@ -35,4 +36,10 @@ pub fn press(event: KeyEvent) {
     :restart => game.begin(game.encounter)
     :help => game.show_help(true)
   }
+}
+
+// The list and the tree keep the keys while they have the focus. This takes it from whatever has
+// it, as a press on the sky does.
+pub fn take_back_keys() {
+  if document.active_element?.as<HTMLElement>() is some(focused) { focused.blur() }
 }

@@ -25,6 +25,7 @@ test "X lets go after a click on a row of the tree, and the row stays chosen" {
 type Gesture =
   | choose_encounter
   | choose_same_encounter
+  | choose_after_opening_by_key
   | dismiss_list
   | tap_list
   | click_row
@@ -41,6 +42,12 @@ fn perform(tab: BrowserTab, gesture: Gesture) {
     :choose_same_encounter | :dismiss_list => {
       tab.click("Encounter")
       tab.press(if gesture == :dismiss_list { "escape" } else { "enter" })
+    }
+    :choose_after_opening_by_key => {
+      // No step can click in the open list, so this sends what the browser then does.
+      tab.press_in("Encounter", "space")
+      tab.type("Encounter", "4. Short notice")
+      tab.fire_event("Encounter", "mouseup")
     }
     :tap_list => {
       tab.tap("Encounter")

@@ -2,6 +2,7 @@
 import shading { Vec2, vec2 }
 import extra/tree_view
 import extra/viewers/trees
+import ../commands
 import ../game
 import ../rules/census { ClumpId }
 import ../scene/paint { clump_color }
@@ -41,7 +42,8 @@ pub view FamilyTree() {
   )
   live loose = game.world.flight.tracks.count(track => track.clump is none)
 
-  <section class="panel family">
+  // Only the keyboard gives the tree the focus. A finger's tap is a mousedown too.
+  <section class="panel family" on.mousedown.prevent={commands.take_back_keys()}>
     <h2>
       "Clumps"
       if @loose > 0 {

@@ -5,6 +5,16 @@ import ../space/encounters
 import ../space/flight { Flight }
 
 fn prompt_for(flight: Flight, has_autopilot: Bool) -> Text {
+  // There's no all-clear while a clump's path is short of half a unit, nor for three seconds after
+  // one was in a moon's ring.
+  claim if result == "Nothing is on course."
+      or result == "Nothing is on course now. You can let go." {
+    every track in flight.tracks {
+      track.forecast.outlook is not :hits | :grazes
+        and not (track.clump is not none and track.forecast.clearance < 0.5)
+    } and not (flight.last_in_tide is some(step) and flight.steps - step <= 3 * 60)
+  }
+
   is_towing = flight.station is not none
   meets_tide = flight.tracks.any(track => track.clump is not none and track.forecast.meets_tide)
   if flight.is_over {

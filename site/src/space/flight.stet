@@ -49,7 +49,7 @@ pub type Flight {
   pub station: Station? = none,
   pub readonly steps: Size = 0,
   pub readonly is_over: Bool = false,
-  last_in_tide: Size? = none,
+  pub readonly last_in_tide: Size? = none,
 }
   // The stones that move are just those that the census has in flight, and each is there once.
   claim lists_flying(@stones, @census)
@@ -69,6 +69,8 @@ spec fn lists_flying(stones: [Stone], census: Census) -> Bool {
 }
 
 pub fn Flight.new(encounter: Encounter) -> Flight {
+  claim result.last_in_tide == if result.has_clump_in_ring() { some(result.steps) } else { none }
+
   stones = encounter.asteroid()
   var flight = Flight { moons: encounter.moons, stones, census: Census(stones.size), tracks: [] }
   flight.follow_clumps()
@@ -182,6 +184,9 @@ pub fn Flight.step(edit self) -> ignorable List<Event> {
     }
   }
 
+  // No step with a clump in a ring goes unnoted, and none is forgotten before the next.
+  claim @last_in_tide == if @has_clump_in_ring() { some(@steps) } else { old @last_in_tide }
+
   if not @can_tow() { @station = none }
   (goal, drift) = @tug_goal()
   @tug.fly(goal, drift, step_seconds)
@@ -205,6 +210,10 @@ spec fn Flight.is_time_up(self) -> Bool {
   }
 
   seconds >= 200 or (is_clear and (seconds >= 100 or (seconds >= 60 and @stones.size <= 30)))
+}
+
+spec fn Flight.has_clump_in_ring(self) -> Bool {
+  any track in @tracks { track.clump is not none and @sky().is_in_tide(track.bulk.at) }
 }
 
 fn Flight.move_stones(edit self) {

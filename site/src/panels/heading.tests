@@ -1,4 +1,6 @@
 import shading { vec2 }
+import ../verdict { Verdict }
+import ../world { World }
 import ./lineage
 
 const all_clears = ["Nothing is on course.", "Nothing is on course now. You can let go."]
@@ -67,4 +69,23 @@ test "the all-clear waits just until every clump has been out of the rings for t
     // These are this step, and the 180 before it.
     expect (prompt == settling) == was_in_ring[max(was_in_ring.size - 181, 0)..].has(true)
   }
+}
+
+// The stars for a tow from one side, which lets go as soon as the prompt says that it can.
+fn stars_when_told(number: Int, height: F32) -> Int {
+  encounter = encounters.all[number]
+  var world = World(encounter)
+  world.flight.send_tug(world.flight.tracks[0].bulk.at - vec2(0, height))
+  while not world.flight.is_over {
+    world.step()
+    if all_clears.has(prompt_for(world.flight, false)) { world.flight.recall_tug() }
+  }
+
+  Verdict.of(world.flight.census, world.herd.survivors(), encounter.can_stay_whole).stars
+}
+
+test "a player who lets go when told can win each encounter with three stars" {
+  heights: List<F32> = [21, -21, 21, -21, 21, 21]
+  number = each(0..encounters.all.size)
+  expect stars_when_told(number, heights[number]) == 3
 }

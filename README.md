@@ -3,14 +3,8 @@
 An asteroid is heading for a world of dinosaurs. It's only a heap of 180 stones, held together by their own weak gravity. Tow it aside with a small, heavy tug. Pull too hard, or pass too near a moon, and it stretches into a string of clumps, each with a name, a parent and a path of its own.
 
     stet run     # serves it at http://127.0.0.1:8080, for a browser that has WebGPU
-    stet test    # takes a few minutes, since the page's tests draw in software
+    stet test    # takes about a quarter of an hour, since the page's tests draw in software
     stet prove
-
-## Open questions
-1. **Should stones that are left in orbit cost a star?** They don't until one comes down, so a player who moves on first keeps the stars. One comes down within 200 seconds after about one call-off in twelve. Holding back the stars would also punish safe orbits.
-2. **Should a green path leave a margin?** It turns green as soon as a round clump would clear the planet. Letting go at that very moment drops stones about one time in ten, and dozens if the heap then meets a moon. A margin would make each encounter take more fuel.
-3. **Should stones lost on a moon cost the third star?** They don't, however many there are, if they were still in the clump when they landed.
-4. **Should stones have to pass the outermost moon to escape?** In the last two encounters they can escape inside its orbit, and then fade out, sometimes through the moon. The tally calls those escaped. Either way they miss the planet, and waiting would make those passes longer.
 
 ## Playing
 - **Press or drag** to place the tug, or use the arrow keys. It keeps pace with the nearest clump until you **let go**, or its fuel runs out. It doesn't follow loose stones. Stones turn red when they're being pulled off.
@@ -21,6 +15,11 @@ An asteroid is heading for a world of dinosaurs. It's only a heap of 180 stones,
 - `?` lists the **keys**. They all work at once after a click or a tap on the list of encounters or the family tree. Those two only keep the keys if you reach them by the keyboard, or while the list is open.
 
 ## The rules
+The owner has settled these, as well as the margin and the wait under "Playing":
+- Stones in orbit cost no star until one comes down during that pass.
+- Stones that land on a moon while still in the clump cost no star.
+- Escape doesn't wait for the outermost moon, so stones can escape inside its orbit.
+
 These are proved of the census in site/src/rules, which other code can only change through its methods. It learns which stones touch from *surveys*.
 - Stones in flight, landed and escaped always add up to the original asteroid. A stone that has landed or escaped stays that way.
 - No stone is in two clumps.
@@ -35,6 +34,8 @@ These are proved of the pass and its figures:
 - A clump escapes whole. No stone escapes from one that stays in flight, so escaping is no way round the wait for a split.
 - While any is in flight, there's a survey at every sixth step, so 21 of them span 120 steps.
 - A pass ends just when the rule below says, counting 60 steps to a second. Before 200 seconds, it's never called off while a forecast says that stones will hit or graze.
+- A path that doesn't hit grazes just when its forecast's clearance is under half a unit for a clump, or under nothing for a loose stone.
+- The prompt never gives the all-clear while a forecast hits or grazes, nor within 180 steps of one at which a clump's tracked center was in a moon's tide.
 - If the tug's clump has gone when the forecasts are renewed, the tug is sent to the clump that swallowed it if that's still in flight, and otherwise home.
 - Given the census, the number of survivors and whether the waiver applies, each star is given exactly when "Playing" says, and needs the ones before it.
 - Of the verdicts that the scoreboard is given for a pass, only the last counts, and none costs the stars of an earlier pass.
@@ -44,10 +45,10 @@ These are proved of the pass and its figures:
 The proofs stop at the physics, and at what the views do with those figures. They cover calls that return, and don't rule out a panic. These are only tested:
 - That 60 steps take a second, and that a survey finds the stones that touch. When a stone lands or escapes, and on what.
 - Which part keeps the name in a split or a merge.
-- That each survey renews the forecast of every clump and loose stone, from its own stones, and that it comes true.
-- The physics: a gentle tow keeps the heap whole, a hard pull or a moon tears it, and the tug goes where it's sent. Each encounter is a disaster if it's left alone, and the autopilot can win each.
+- That each survey renews the forecast of every clump and loose stone, from its own stones, and how near the planet it passes. That a moon's tide reaches to its dashed ring. A forecast needn't come true, and is only tested to in some passes.
+- The physics: a gentle tow keeps the heap whole, a hard pull or a moon tears it, and the tug goes where it's sent. Each encounter is a disaster if it's left alone, the autopilot can win each, and a player who lets go when told can get three stars in each.
 - Which dinosaurs die, which encounter has the waiver, and which passes and verdicts reach the scoreboard.
-- The keys, the pointer and touch, and the prompt's advice.
+- The keys, the pointer and touch, and the rest of the prompt's advice, including that the all-clear does come. No test can click inside the open list of encounters, so they send the events of that click.
 - What the page shows. Its tests read the panels, including a tally with all four fates and a tree with grandchildren. They look in the picture for the stones, tug, paths, trails, planet, moon, trees, dinosaurs, fire and bones. They use a software GPU, and the page hasn't been tried on a real one.
 
 ## Where the brief was silent

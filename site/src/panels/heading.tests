@@ -22,15 +22,20 @@ test "the player is only told to back away a tug that's near some stone" {
 }
 
 test "a narrow miss by way of a tide isn't called safe, since much of it goes on to hit" {
+  // The shorter tow leaves less than the margin, and the longer a little more.
+  (tow_steps, warning) = each(
+    (300, "179 stones are in danger of hitting."),
+    (324, "Nothing is on course, but a moon's tide may change that."),
+  )
   var flight = Flight(encounters.all[4])
   for _ in 0..240 { flight.step() }
   flight.send_tug(flight.tracks[0].bulk.at + vec2(-1, -16))
-  for _ in 0..300 { flight.step() }
+  for _ in 0..tow_steps { flight.step() }
   flight.recall_tug()
   prompt = prompt_for(flight, false)
   while not flight.is_over { flight.step() }
   expect flight.census.count(:on_planet) > 40
-  expect prompt == "Nothing is on course, but a moon's tide may change that."
+  expect prompt == warning
 }
 
 test "the all-clear is never given while the family tree warns of a hit, a graze or a tide" {

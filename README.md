@@ -7,12 +7,25 @@ An asteroid is heading for a world of dinosaurs. It's only a heap of 180 stones,
     stet prove
 
 ## Playing
-- **Press or drag** to place the tug, or use the arrow keys. It keeps pace with the nearest clump until you **let go**, or its fuel runs out. It doesn't follow loose stones. Stones turn red when they're being pulled off.
+- **Press or drag** to place the tug, or use the arrow keys. It keeps pace with the nearest clump, or the one that you've chosen, until you **let go** or its tank runs dry. Yellow brackets mark that clump. It doesn't follow loose stones. Stones turn red when they're being pulled off.
 - Each **path** shows where a clump would go if you let go now. Red hits, orange grazes, green misses, and violet ends on a moon or stays in orbit. A clump's path grazes if it doesn't hit, but clears the planet by less than half a unit, which is a thirtieth of the planet's radius. Exactly half a unit is enough, and a loose stone needs no margin. A path treats a clump as one round body, and leaves out the pull of the other clumps, so a narrow miss can still drop stones, and dozens if a tide stretches it.
 - The prompt gives no **all-clear** while a clump's path meets a moon's tide. Nor does it while any clump's center is inside a moon's dashed ring, or for three seconds after the last was, and it then says that the pieces are still settling. Those are the pass's seconds, so a pause stops them and fast forward hurries them.
 - At the end, the page **tallies** what missed. You get one star if any dinosaur lives, two if no stone hits the planet, and three if the asteroid also ends in one piece. That last is waived in the encounter that begins inside a moon's tide. Stars last until the page is reloaded.
 - There are **six encounters**. If you only watch, the first asteroid hits, and then an **autopilot** flies them all in turn.
 - `?` lists the **keys**. They all work at once after a click or a tap on the list of encounters or the family tree. Those two only keep the keys if you reach them by the keyboard, or while the list is open.
+
+### Refuelling
+- Each pass begins with a full tank, and two more in the dock's **store**. While the tug rests at its dock, fuel flows at half a tank in each of the pass's seconds, until the tank is full, the store is empty or the pass is over. It costs no star, and the tally says how much was burned, to the nearest tenth of a tank.
+- A tug that still has fuel can be sent at any moment. One that **ran dry** goes home, and stays until its tank is full or the store is empty. While stones are in danger, the prompt says that it's refuelling, or that it's out of fuel once the tank and the store are both empty.
+- A press or an arrow during that wait is kept as an **order**, and the tug then leaves for that place beside its clump, wherever the clump has got to. A later order replaces it, and "Let go" cancels it. It follows a merge, or lapses, as a tow does. Without an order, the tug stays home.
+- The autopilot refuels by the same rules, and goes out again if it's needed.
+- The opening prompt never returns in a pass once the tug has been sent.
+
+### Choosing a clump
+- **Choose** a clump's row in the family tree, and every press and arrow places the tug beside that clump, however near another is. If the tug isn't already on it, an arrow sends it to the usual safe distance on that side. Choosing alone never moves the tug or changes a kept order, and the autopilot ignores it.
+- `N` chooses the next clump that will hit or graze, going down the whole tree from the chosen row, or from the top, and wrapping round. It opens the branch and scrolls to the row. With no such clump, it does nothing. `C` or **Tow nearest** clears the choice.
+- The choice stays with the name in a split, and passes to the clump that swallows it in a merge. It's cleared when its clump is otherwise gone, by a new pass, and by choosing a gone clump's row.
+- Within three seconds, the picture brings the chosen clump clear of the panels, and keeps it so. It follows as far as it does for any clump: 140 units from the planet along the window's length, and 75 across.
 
 ## The rules
 The owner has settled these, as well as the margin and the wait under "Playing":
@@ -51,7 +64,7 @@ The proofs stop at the physics, and at what the views do with those figures. The
 - The keys, the pointer and touch, and the rest of the prompt's advice, including that the all-clear does come. No test can click inside the open list of encounters, so they send the events of that click.
 - What the page shows. Its tests read the panels, including a tally with all four fates and a tree with grandchildren. They look in the picture for the stones, tug, paths, trails, planet, moon, trees, dinosaurs, fire and bones. They use a software GPU, and the page hasn't been tried on a real one.
 
-## Where the brief was silent
+## Where the brief and the tickets were silent
 - The largest part of a split keeps the name, however small it is. Its size includes any other stones that it joins in that same survey. Each other part becomes a new clump if it has four stones or more, and otherwise loose stones, which are in no clump. Four loose stones that gather make a new clump too.
 - Clumps that touch merge at once, under the name of the largest.
 - The asteroid ends in one piece if every stone is in the same clump, or was when it landed or escaped. Pieces that fall back together count, under any name.
@@ -59,6 +72,9 @@ The proofs stop at the physics, and at what the views do with those figures. The
 - A stone on a moon counts as landed, and as having missed the planet.
 - Stones have escaped once they're well clear and leaving at escape speed, or very far away. A clump with a gap in it first waits until the gap has closed or become a split. Those caught in orbit stay in flight.
 - A pass ends when no stone is in flight, or after 200 seconds. If nothing is forecast to hit or graze, it's called off after 100, or after 60 with at most 30 stones left. A forecast looks 90 seconds ahead. Any stones that are left go on moving, and the tally and the pass's stars follow them until another pass begins.
+- A tug rests at its dock when it's there and bound for nowhere else, so one that flies through takes no fuel.
+- An arrow moves a kept order a little, as it moves a tow. A pointer that's still held when the tank runs dry gives an order too, and so does the autopilot. A kept order's brackets are dim.
+- The picture moves to a chosen clump during a pause too, so that you can stop and aim.
 - The physics is tuned for play. Moons are very dense, near stones pull on each other harder than points would, and the tug has no pull at its dock and collides with nothing.
 
 ## The code

@@ -69,7 +69,9 @@ pub fn advance(seconds: F64) {
 }
 
 fn linger(seconds: F64) {
-  if not @was_helped and @world.flight.tug.fuel < 1 { @scores.score(@encounter, @verdict.stars) }
+  if not @was_helped and @world.flight.tug.fuel.burned > 0 {
+    @scores.score(@encounter, @verdict.stars)
+  }
 
   @is_fast = false
   @seconds_since_end += seconds

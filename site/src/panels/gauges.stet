@@ -1,6 +1,7 @@
 // The running count of stones and dinosaurs, and the tug's two dials.
 import ../game
 import ../life/herd { head_count }
+import ../rules/fuel { in_tanks }
 
 pub view Counts() {
   live tally = game.world.flight.census.tally()
@@ -31,7 +32,7 @@ pub view Dials() {
       low="0.15"
       high="0.35"
       optimum="1"
-      value="{game.world.flight.tug.fuel.to_fixed(2)}"
+      value="{in_tanks(game.world.flight.tug.fuel.tank).to_fixed(2)}"
     ></meter>
     <label for="strain">"Strain"</label>
     <meter

@@ -21,7 +21,7 @@ fn prompt_for(flight: Flight, has_autopilot: Bool) -> Text {
     "The pass is over. Start again, or choose another asteroid."
   } else if has_autopilot {
     "The autopilot has the tug. Press the sky to take over."
-  } else if flight.tug.fuel == 1 and not is_towing {
+  } else if flight.tug.fuel.burned == 0 and not is_towing {
     "Press beside the asteroid to send the tug there."
   } else if is_towing and flight.is_tug_tearing() {
     "It's coming apart! Back the tug away."
@@ -31,7 +31,7 @@ fn prompt_for(flight: Flight, has_autopilot: Bool) -> Text {
     "The pieces are still settling. Watch their paths."
   } else if flight.threat() == 0 {
     if is_towing { "Nothing is on course now. You can let go." } else { "Nothing is on course." }
-  } else if flight.tug.fuel == 0 {
+  } else if flight.tug.fuel.tank == 0 {
     "The tug is out of fuel, with {flight.threat().with_noun("stone", "stones")} in danger of hitting."
   } else {
     "{flight.threat().with_noun("stone is", "stones are")} in danger of hitting."
@@ -42,7 +42,7 @@ pub view Heading() {
   <header class="heading">
     <h1>"Nudge the Rubble Pile"</h1>
     <EncounterList/>
-    <p class="advice" class.heeded={game.world.flight.tug.fuel < 1}>
+    <p class="advice" class.heeded={game.world.flight.tug.fuel.burned > 0}>
       {encounters.all[game.encounter].advice}
     </p>
     <p class="prompt" role="status">{prompt_for(game.world.flight, game.has_autopilot)}</p>

@@ -127,7 +127,7 @@ pub fn Flight.is_tug_tearing(self) -> Bool {
 
 // ## The tug
 
-pub fn Flight.can_tow(self) -> Bool { @tug.fuel > 0 and not @is_over }
+pub fn Flight.can_tow(self) -> Bool { @tug.fuel.tank > 0 and not @is_over }
 
 // Sends the tug to a place, from where it keeps pace with the nearest clump.
 pub fn Flight.send_tug(edit self, to: Vec2) {

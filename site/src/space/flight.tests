@@ -1,3 +1,5 @@
+import ../rules/fuel { full_tank, in_tanks }
+
 const head_on: Encounter = Encounter { ..encounters.all[0], velocity: vec2(2.5, 0.3) }
 
 // The tug goes this far above the asteroid's center, which is about 6 below its top.
@@ -24,7 +26,7 @@ test "left alone, the whole asteroid lands, about when its forecast said" {
   flight.finish()
   expect flight.census.count(:on_planet) == 180
   expect 0 < flight.time() - forecast.seconds() < 3
-  expect flight.tug.fuel == 1
+  expect flight.tug.fuel.tank == full_tank
 }
 
 test "a gentle tow takes it past the planet in one piece" {
@@ -65,12 +67,12 @@ test "the tug goes home when it's recalled, or its fuel is gone" {
   recalled.run_for(5)
   recalled.recall_tug()
   recalled.run_for(5)
-  expect recalled.tug.is_docked() and 0.7 < recalled.tug.fuel < 0.9
+  expect recalled.tug.is_docked() and 0.7 < in_tanks(recalled.tug.fuel.tank) < 0.9
 
   drained.run_for(15)
   drained.send_tug(vec2(-60, 0))
   drained.run_for(1)
-  expect drained.tug.is_docked() and drained.tug.fuel == 0
+  expect drained.tug.is_docked() and drained.tug.fuel.tank == 0
 }
 
 test "strain passes 1 under a hard pull, and not under a gentle one" {

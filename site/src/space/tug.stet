@@ -1,5 +1,6 @@
 // The tug. It never touches a stone, and tows them by its weight alone.
 import shading { Vec2, vec2 }
+import ../rules/fuel { Fuel, full_tank }
 import ./sky { attraction, planet_radius }
 
 // It weighs far more than the whole asteroid.
@@ -13,8 +14,7 @@ const tank: F32 = 215
 // Where it waits, just over the planet's north pole.
 pub const dock: Vec2 = vec2(0, -planet_radius - 9)
 
-// `fuel` runs from 1, for a full tank, down to 0.
-pub data Tug { at: Vec2 = dock, velocity: Vec2 = Vec2.zero(), fuel: F32 = 1 }
+pub data Tug { at: Vec2 = dock, velocity: Vec2 = Vec2.zero(), fuel: Fuel = Fuel() }
 
 pub fn Tug.is_docked(self) -> Bool { (@at - dock).length() < 1 }
 
@@ -28,7 +28,8 @@ pub fn Tug.pull_at(self, at: Vec2) -> Vec2 {
 pub fn Tug.tow(edit self, stone_at: Vec2, seconds: F32) -> Vec2 {
   pull = @pull_at(stone_at)
   effort = pull.length()
-  @fuel = max(@fuel - effort * (1 + effort * 0.25) * seconds / tank, 0)
+  tanks = effort * (1 + effort * 0.25) * seconds / tank
+  @fuel.burn((tanks * F32(full_tank)).round().to_int() else panic("a pull is finite"))
   pull * seconds
 }
 

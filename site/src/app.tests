@@ -140,7 +140,9 @@ test "the panels count the stones, and list each clump under its parent" {
   expect tab.texts(css(".story .stones")) == ["117", "7", "42"]
   expect tab.is_visible("and 1 loose stone")
   expect tab.texts(css(".counts dd")) == ["167", "0", "13"]
-  expect tab.attribute(css("#fuel"), "value") == "0.00"
+
+  // The tug ran dry, and has been home long enough to fill up.
+  expect tab.attribute(css("#fuel"), "value") == "1.00"
 }
 
 fn news(tab: BrowserTab) -> Text { tab.texts(css(".story .news")).join(", ") }

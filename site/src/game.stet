@@ -117,12 +117,12 @@ pub fn lift(pointer: Int) {
   if @hold?.pointer == pointer { @hold = none }
 }
 
-// Moves the tug a little, in a direction across the window. If it's at its dock, it goes to a safe
+// Moves the tug a little, in a direction across the window. If it has no station, it goes to a safe
 // distance on that side of the largest clump.
 pub fn nudge(in_window: Vec2) {
   way = @world.camera.orient(in_window)
-  if @world.flight.station is not none {
-    send_tug(@world.flight.tug_goal().0 + way)
+  if @world.flight.station is some(station) {
+    send_tug(@world.flight.place_of(station).0 + way)
   } else if @world.flight.tracks.first()?.bulk is some(largest) {
     send_tug(largest.at + way * (largest.radius + 11))
   }

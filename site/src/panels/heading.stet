@@ -15,23 +15,25 @@ fn prompt_for(flight: Flight, has_autopilot: Bool) -> Text {
     } and not (flight.last_in_tide is some(step) and flight.steps - step <= 3 * 60)
   }
 
-  is_towing = flight.station is not none
+  can_let_go = flight.station is not none
   meets_tide = flight.tracks.any(track => track.clump is not none and track.forecast.meets_tide)
   if flight.is_over {
     "The pass is over. Start again, or choose another asteroid."
   } else if has_autopilot {
     "The autopilot has the tug. Press the sky to take over."
-  } else if flight.tug.fuel.burned == 0 and not is_towing {
+  } else if not flight.was_tug_sent {
     "Press beside the asteroid to send the tug there."
-  } else if is_towing and flight.is_tug_tearing() {
+  } else if flight.tow() is not none and flight.is_tug_tearing() {
     "It's coming apart! Back the tug away."
   } else if flight.threat() == 0 and meets_tide {
     "Nothing is on course, but a moon's tide may change that."
   } else if flight.threat() == 0 and flight.is_settling() {
     "The pieces are still settling. Watch their paths."
   } else if flight.threat() == 0 {
-    if is_towing { "Nothing is on course now. You can let go." } else { "Nothing is on course." }
-  } else if flight.tug.fuel.tank == 0 {
+    if can_let_go { "Nothing is on course now. You can let go." } else { "Nothing is on course." }
+  } else if flight.tug.fuel.is_refilling {
+    "The tug is refuelling, with {flight.threat().with_noun("stone", "stones")} in danger of hitting."
+  } else if flight.tug.fuel.is_spent() {
     "The tug is out of fuel, with {flight.threat().with_noun("stone", "stones")} in danger of hitting."
   } else {
     "{flight.threat().with_noun("stone is", "stones are")} in danger of hitting."

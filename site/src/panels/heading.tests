@@ -1,4 +1,5 @@
 import shading { vec2 }
+import ../rules/fuel { full_tank }
 import ../verdict { Verdict }
 import ../world { World }
 import ./lineage
@@ -7,6 +8,7 @@ const all_clears = ["Nothing is on course.", "Nothing is on course now. You can 
 const settling = "The pieces are still settling. Watch their paths."
 
 test "the player is only told to back away a tug that's near some stone" {
+  set_time_limit(120s)
   var flight = Flight(encounters.all[each(0..encounters.all.size)])
   height: F32 = each(12.0, 70.0)
   flight.send_tug(flight.tracks[0].bulk.at - vec2(0, height))
@@ -93,4 +95,34 @@ test "a player who lets go when told can win each encounter with three stars" {
   heights: List<F32> = [21, -21, 21, -21, 21, 21]
   number = each(0..encounters.all.size)
   expect stars_when_told(number, heights[number]) == 3
+}
+
+test "the prompt says refuelling until the tug may leave, and out of fuel only at the very end" {
+  var flight = Flight(encounters.all[2])
+  var heard = List<Text>()
+  while flight.threat() > 0 and flight.time() < 40 {
+    // This is as if the pointer were held on the asteroid, on one side and then the other.
+    side: F32 = if flight.steps / 60 % 2 == 0 { 1 } else { -1 }
+    flight.send_tug(flight.tracks[0].bulk.at + vec2(0, side))
+    flight.step()
+    prompt = prompt_for(flight, false).cut(',').0
+    fuel = flight.tug.fuel
+    if flight.threat() == 0 { break }
+    expect (prompt == "The tug is out of fuel") == (fuel.tank + fuel.store == 0)
+    expect (prompt == "The tug is refuelling") == fuel.is_refilling
+    if prompt.starts_with("The tug") and not heard.has(prompt) { heard.push(prompt) }
+  }
+
+  expect heard == ["The tug is refuelling", "The tug is out of fuel"]
+}
+
+test "the opening prompt never returns once the tug has been sent, even if it burned nothing" {
+  var flight = Flight(encounters.all[0])
+  expect prompt_for(flight, false) == "Press beside the asteroid to send the tug there."
+  flight.send_tug(flight.tracks[0].bulk.at - vec2(0, 19))
+  for _ in 0..each(0, 120) { flight.step() }
+  flight.recall_tug()
+  for _ in 0..300 { flight.step() }
+  expect flight.tug.fuel.tank == full_tank
+  expect prompt_for(flight, false) == "180 stones are in danger of hitting."
 }

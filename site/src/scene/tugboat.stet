@@ -14,7 +14,7 @@ const field_color: Rgb = rgb(0.2, 0.75, 1)
 data Pose { at: Vec2, back: Vec2 }
 
 fn Pose.of(flight: Flight) -> Pose {
-  Pose { at: flight.tug.at, back: flight.station?.bearing else vec2(0, -1) }
+  Pose { at: flight.tug.at, back: flight.tow()?.bearing else vec2(0, -1) }
 }
 
 pub fn draw(edit pass: RenderPass, flight: Flight, exposure: Exposure) {

@@ -2,6 +2,7 @@
 // the census what happens to them.
 import shading { Vec2, vec2 }
 import ../rules/census { Census, ClumpId }
+import ../rules/fuel { full_tank }
 import ../rules/watch { surveys_a_second }
 import ./encounters { Encounter }
 import ./heap { Stone }
@@ -26,6 +27,9 @@ const breaking_tide: F32 = 0.075
 // A heap that a tide has stretched goes on shifting for about this long, and so does its forecast.
 const seconds_to_settle = 3
 
+// The dock gives half a tank a second.
+const refill_a_step = full_tank / 2 / steps_a_second
+
 const north: Vec2 = vec2(0, -1)
 
 // The tug never parks nearer than this to its clump.
@@ -38,7 +42,8 @@ pub data Station { clump: ClumpId?, bearing: Vec2, gap: F32 }
 
 pub type Event = landed(stone: Stone, body: Body) | escaped(stone: Stone)
 
-// `stones` has only those in flight. With no station, the tug goes back to its dock.
+// `stones` has only those in flight. With no station, the tug goes back to its dock. One that ran
+// dry does so too, and a station is then an order for when it may leave.
 // `last_in_tide` is the latest step at which a clump's center was inside a moon's ring.
 pub type Flight {
   pub readonly moons: List<Moon>,
@@ -46,7 +51,8 @@ pub type Flight {
   pub readonly census: Census,
   pub readonly tracks: List<Track>,
   pub readonly tug: Tug = Tug {},
-  pub station: Station? = none,
+  pub readonly station: Station? = none,
+  pub readonly was_tug_sent: Bool = false,
   pub readonly steps: Size = 0,
   pub readonly is_over: Bool = false,
   pub readonly last_in_tide: Size? = none,
@@ -127,18 +133,27 @@ pub fn Flight.is_tug_tearing(self) -> Bool {
 
 // ## The tug
 
-pub fn Flight.can_tow(self) -> Bool { @tug.fuel.tank > 0 and not @is_over }
+// Whether the tug can tow, now or once it has refuelled.
+pub fn Flight.can_tow(self) -> Bool { not @tug.fuel.is_spent() and not @is_over }
+
+// The station that the tug holds or is flying to, as against one that's kept as an order.
+pub fn Flight.tow(self) -> Station? {
+  if @tug.fuel.is_refilling { none } else { @station }
+}
+
+pub fn Flight.order_tug(edit self, station: Station) {
+  if @can_tow() { (@station, @was_tug_sent) = (station, true) }
+}
 
 // Sends the tug to a place, from where it keeps pace with the nearest clump.
 pub fn Flight.send_tug(edit self, to: Vec2) {
-  if not @can_tow() { return }
   clumps = @tracks.filter(track => track.clump is not none)
   if clumps.min_by(track => (to - track.bulk.at).length()) is some(nearest) {
     bearing = (to - nearest.bulk.at).normalize() else north
     gap = (to - nearest.bulk.at).length() - @extent(nearest, bearing)
-    @station = Station { clump: nearest.clump, bearing, gap: max(gap, least_gap) }
+    @order_tug(Station { clump: nearest.clump, bearing, gap: max(gap, least_gap) })
   } else {
-    @station = Station { clump: none, bearing: to.normalize() else north, gap: to.length() }
+    @order_tug(Station { clump: none, bearing: to.normalize() else north, gap: to.length() })
   }
 }
 
@@ -154,7 +169,12 @@ fn Flight.extent(self, track: Track, bearing: Vec2) -> F32 {
 
 // Where the tug is bound for, and how fast that place is moving.
 pub fn Flight.tug_goal(self) -> (Vec2, Vec2) {
-  station = @station else return (dock, Vec2.zero())
+  station = @tow() else return (dock, Vec2.zero())
+  @place_of(station)
+}
+
+// Where a station is now, and how fast it's moving.
+pub fn Flight.place_of(self, station: Station) -> (Vec2, Vec2) {
   clump = station.clump else return (station.bearing * station.gap, Vec2.zero())
   track = @track_of(clump) else panic("the tug's clump is in flight")
   distance = @extent(track, station.bearing) + station.gap
@@ -190,9 +210,14 @@ pub fn Flight.step(edit self) -> ignorable List<Event> {
   if not @can_tow() { @station = none }
   (goal, drift) = @tug_goal()
   @tug.fly(goal, drift, step_seconds)
+  if @tug.rests_at_dock(goal, drift) and not @is_over { @tug.fuel.refill(refill_a_step) }
   @steps += 1
 
+  // Running dry ends a tow, so the only order that's kept is one given afterward.
+  had_fuel = @tug.fuel.tank > 0
   @move_stones()
+  if had_fuel and @tug.fuel.tank == 0 { @station = none }
+
   var events = @land_stones()
   if @steps % (steps_a_second / surveys_a_second) == 0 or @stones.is_empty() {
     events += @survey()

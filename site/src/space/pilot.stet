@@ -15,7 +15,10 @@ const most_kicks = 40
 // Call this before each step. It thinks again twice a second.
 pub fn steer(edit flight: Flight) {
   if flight.steps % (steps_a_second / 2) == 0 and flight.can_tow() {
-    flight.station = choose_station(flight)
+    match choose_station(flight) {
+      some(station) => flight.order_tug(station)
+      none => flight.recall_tug()
+    }
   }
 }
 

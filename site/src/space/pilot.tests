@@ -1,3 +1,5 @@
+import shading { vec2 }
+import ../rules/fuel { full_tank }
 import ./encounters
 
 // Flies a whole pass, with the autopilot taking over after this many seconds.
@@ -24,4 +26,18 @@ test "every asteroid can be made to miss, and in one piece where that's promised
 
 test "the first encounter leaves a newcomer time to read" {
   expect fly(0, 10).census.count(:escaped) == 180
+}
+
+test "the autopilot waits for a full tank, and then goes out again" {
+  var flight = Flight(encounters.all[0])
+  flight.send_tug(flight.tracks[0].bulk.at + vec2(0, 11))
+  while flight.tug.fuel.tank > 0 { flight.step() }
+  var most_fuel = 0
+  for _ in 0..5 * steps_a_second {
+    steer(edit flight)
+    flight.step()
+    most_fuel = max(most_fuel, flight.tug.fuel.tank)
+  }
+
+  expect most_fuel == full_tank and not flight.tug.is_docked()
 }

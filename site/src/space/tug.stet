@@ -16,7 +16,14 @@ pub const dock: Vec2 = vec2(0, -planet_radius - 9)
 
 pub data Tug { at: Vec2 = dock, velocity: Vec2 = Vec2.zero(), fuel: Fuel = Fuel() }
 
-pub fn Tug.is_docked(self) -> Bool { (@at - dock).length() < 1 }
+fn is_at_dock(at: Vec2) -> Bool { (at - dock).length() < 1 }
+
+pub fn Tug.is_docked(self) -> Bool { is_at_dock(@at) }
+
+// A tug that's only passing through, or is about to leave, isn't resting.
+pub fn Tug.rests_at_dock(self, goal: Vec2, drift: Vec2) -> Bool {
+  @is_docked() and is_at_dock(goal) and drift == Vec2.zero()
+}
 
 // At the dock, its weight is counted as part of the planet's.
 pub fn Tug.pull_at(self, at: Vec2) -> Vec2 {

@@ -60,9 +60,9 @@ canvas { position: fixed; inset: 0; width: 100%; height: 100%; touch-action: non
 .tag.chosen { outline: 1px solid white; background: #000a; }
 
 .console { right: var(--edge); bottom: var(--edge); display: grid; gap: 0.6rem; }
-.dials { display: grid; grid-template-columns: auto 1fr auto 1fr; gap: 0.5rem; align-items: center; }
+.dials { display: grid; grid-template-columns: repeat(3, auto 1fr); gap: 0.5rem; align-items: center; }
 .dials label { color: var(--dim); font-size: 0.78rem; }
-.dials meter { width: 100%; min-width: 4rem; }
+.dials meter { width: 3.5rem; min-width: 100%; }
 .buttons { display: flex; gap: 0.3rem; justify-content: space-between; }
 .buttons [aria-pressed="true"] { background: #5fb8ff38; box-shadow: inset 0 0 0 1px #5fb8ff; }
 
@@ -117,6 +117,7 @@ dialog { border: 1px solid #ffffff26; background: #10102af2; }
   .heading p { font-size: 0.78rem; }
   .advice { display: none; }
   .console { left: var(--edge); gap: 0.3rem; }
+  .dials meter { width: 0; }
   .counts { top: auto; bottom: 5.6rem; width: 40%; }
   .counts h2 { flex-direction: column; gap: 0; }
   .counts dt { font-size: 0.65rem; }

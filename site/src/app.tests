@@ -1,4 +1,5 @@
 import test_tabs { BrowserTab, TestColor, becomes_true, css, open_blank_tab, wait }
+import ./tabs { finish_pass, is_yellow, press, prompt, shows, skip }
 
 with test_tabs
 
@@ -13,29 +14,6 @@ fn open_page(width: Int = 875, height: Int = 500, has_touch: Bool = false) -> Br
   tab.visit("/")
   wait(200ms)
   tab
-}
-
-// Drawing in software is slow, so only the last two frames are drawn.
-fn skip(tab: BrowserTab, time: Duration) {
-  tab.set_gpu_drawing(false)
-  wait(time - 200ms)
-  tab.set_gpu_drawing(true)
-  wait(200ms)
-}
-
-// Whether any pixel within `reach` of a place, to its left or right, has the wanted color.
-fn shows(
-  tab: BrowserTab,
-  x: F64,
-  y: F64,
-  is_wanted: fn(TestColor) -> Bool,
-  reach: Int = 3,
-) -> Bool {
-  for step in -reach..=reach {
-    if is_wanted(tab.color_at(css("canvas"), x + F64(step), y)) { return true }
-  }
-
-  false
 }
 
 fn is_sandy(color: TestColor) -> Bool { color.r > 130 and color.r > color.g > color.b > 70 }
@@ -66,13 +44,6 @@ test "the planet has land, sea and air, and the moon is where its orbit puts it"
   expect shows(tab, 770, 396, color => color.r > 75, reach: 8)
 }
 
-fn press(tab: BrowserTab, x: F64, y: F64) {
-  tab.point_at(css("canvas"), x, y)
-  tab.pointer_down()
-  tab.pointer_up()
-}
-
-fn is_yellow(color: TestColor) -> Bool { color.r > 200 and color.g > 160 and color.b < 120 }
 fn is_red(color: TestColor) -> Bool { color.r > 150 and color.r > max(color.g, color.b) + 70 }
 
 test "a press sends the tug from its dock, and the stones that it strains turn red" {
@@ -224,8 +195,6 @@ test "a tug that's far away isn't blamed for a moon's tide" {
   wait(3s)
   expect tab.texts(css(".prompt")) == ["180 stones are in danger of hitting."]
 }
-
-fn prompt(tab: BrowserTab) -> Text { tab.texts(css(".prompt"))[0] }
 
 // Begins an encounter, and presses these keys before its first step.
 fn open_tow(encounter: Str, keys: Str) -> BrowserTab {
@@ -520,13 +489,6 @@ test "a new pass looks the same, whatever was done in the one before" {
     tear_it_afresh(tab)
     expect panels_of(tab) == expected
   }
-}
-
-// Runs the pass to its end, and gives the tally's title.
-fn finish_pass(tab: BrowserTab) -> Text {
-  tab.click("Fast forward")
-  while tab.count(css(".tally")) == 0 { wait(1s) }
-  tab.texts(css(".tally h2"))[0]
 }
 
 test "the fifth encounter waives staying whole, and its stars outlast a worse pass" {

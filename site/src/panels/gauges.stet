@@ -1,7 +1,7 @@
-// The running count of stones and dinosaurs, and the tug's two dials.
+// The running count of stones and dinosaurs, and the tug's three dials.
 import ../game
 import ../life/herd { head_count }
-import ../rules/fuel { in_tanks }
+import ../rules/fuel { in_tanks, tanks_in_store }
 
 pub view Counts() {
   live tally = game.world.flight.census.tally()
@@ -33,6 +33,12 @@ pub view Dials() {
       high="0.35"
       optimum="1"
       value="{in_tanks(game.world.flight.tug.fuel.tank).to_fixed(2)}"
+    ></meter>
+    <label for="store">"Store"</label>
+    <meter
+      id="store"
+      max="{tanks_in_store}"
+      value="{in_tanks(game.world.flight.tug.fuel.store).to_fixed(2)}"
     ></meter>
     <label for="strain">"Strain"</label>
     <meter

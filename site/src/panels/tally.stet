@@ -4,6 +4,7 @@ import extra/data_table { column }
 import widgets/dialog { Dialog }
 import ../game
 import ../life/herd { head_count }
+import ../rules/fuel { tanks_in_all }
 import ../rules/reckoning
 import ./lineage { name_of }
 
@@ -17,6 +18,7 @@ fn Row.of(counted: reckoning.Row) -> Row {
 
 pub view Tally() {
   live stones = game.world.flight.census
+  live tenths = game.world.flight.tug.fuel.tenths_burned()
   live columns = [
     column("name", "Clump", sortable: false),
     column("escaped", "Escaped", sortable: false, numeric: true),
@@ -35,6 +37,7 @@ pub view Tally() {
       "{reckoning.missed(@stones)} of {@stones.original} stones missed the planet, and "
       "{game.world.herd.survivors()} of {head_count} dinosaurs lived."
     </p>
+    <p>"The tug burned {@tenths / 10}.{@tenths % 10} of {tanks_in_all} tanks."</p>
     <data_table.Table table={@table} label="Where each clump's stones went" cards={false}/>
     if game.will_go_on {
       <small>"The autopilot will take the next turn in a moment."</small>

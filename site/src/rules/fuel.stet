@@ -50,3 +50,10 @@ pub fn Fuel.refill(edit self, drops: Size) {
   @tank += moved
   if @tank == full_tank or @store == 0 { @is_refilling = false }
 }
+
+// What has been burned, to the nearest tenth of a tank.
+pub fn Fuel.tenths_burned(self) -> Int {
+  claim 0 <= result <= 30 and (result * full_tank - @burned * 10).abs() * 2 <= full_tank
+
+  (@burned * 10 + full_tank / 2) / full_tank
+}

@@ -21,3 +21,10 @@ test "a tank that ran dry waits until it's full, and the last time until the sto
   fuel.burn(full_tank)
   expect fuel.is_spent() and not fuel.is_refilling and fuel.burned == 3 * full_tank
 }
+
+test "what was burned is rounded to the nearest tenth" {
+  (hundredths, tenths) = each((0, 0), (4, 0), (5, 1), (44, 4), (46, 5), (96, 10))
+  var fuel = Fuel()
+  fuel.burn(full_tank / 100 * hundredths)
+  expect fuel.tenths_burned() == tenths
+}

@@ -1,0 +1,61 @@
+// Steps and questions that the page's tests share.
+import test_tabs { BrowserTab, TestColor, css, open_blank_tab, wait }
+
+// Begins an encounter in a window of 1280 by 720, and presses these keys before its first step.
+pub fn open_wide(encounter: Str, keys: Str) -> BrowserTab {
+  tab = open_blank_tab()
+  tab.add_gpu()
+  tab.set_gpu_drawing(false)
+  tab.resize(1280, 720)
+  tab.set_frame_rate(10)
+  tab.visit("/")
+  wait(200ms)
+  tab.type("Encounter", encounter)
+  tab.focus("Pause")
+  tab.press("r")
+  for key in keys.words() { tab.press(key) }
+  tab
+}
+
+// The tank is dry at about 13.9 seconds, and the tug is home at about 15.5.
+pub const hard_pull = "down up up up up up up"
+
+// Drawing in software is slow, so only the last two frames are drawn.
+pub fn skip(tab: BrowserTab, time: Duration) {
+  tab.set_gpu_drawing(false)
+  wait(time - 200ms)
+  tab.set_gpu_drawing(true)
+  wait(200ms)
+}
+
+// Whether any pixel within `reach` of a place, to its left or right, has the wanted color.
+pub fn shows(
+  tab: BrowserTab,
+  x: F64,
+  y: F64,
+  is_wanted: fn(TestColor) -> Bool,
+  reach: Int = 3,
+) -> Bool {
+  for step in -reach..=reach {
+    if is_wanted(tab.color_at(css("canvas"), x + F64(step), y)) { return true }
+  }
+
+  false
+}
+
+pub fn is_yellow(color: TestColor) -> Bool { color.r > 200 and color.g > 160 and color.b < 120 }
+
+pub fn press(tab: BrowserTab, x: F64, y: F64) {
+  tab.point_at(css("canvas"), x, y)
+  tab.pointer_down()
+  tab.pointer_up()
+}
+
+pub fn prompt(tab: BrowserTab) -> Text { tab.texts(css(".prompt"))[0] }
+
+// Runs the pass to its end, and gives the tally's title.
+pub fn finish_pass(tab: BrowserTab) -> Text {
+  tab.click("Fast forward")
+  while tab.count(css(".tally")) == 0 { wait(1s) }
+  tab.texts(css(".tally h2"))[0]
+}

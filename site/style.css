@@ -62,7 +62,7 @@ canvas { position: fixed; inset: 0; width: 100%; height: 100%; touch-action: non
 .console { right: var(--edge); bottom: var(--edge); display: grid; gap: 0.6rem; }
 .dials { display: grid; grid-template-columns: repeat(3, auto 1fr); gap: 0.5rem; align-items: center; }
 .dials label { color: var(--dim); font-size: 0.78rem; }
-.dials meter { width: 3.5rem; min-width: 100%; }
+.dials meter { width: 3.25rem; min-width: 100%; }
 .buttons { display: flex; gap: 0.3rem; justify-content: space-between; }
 .buttons [aria-pressed="true"] { background: #5fb8ff38; box-shadow: inset 0 0 0 1px #5fb8ff; }
 

@@ -1,6 +1,6 @@
 // Refuelling, as the page shows it.
-import test_tabs { BrowserTab, becomes_true, css, wait }
-import ../tabs { finish_pass, hard_pull, open_wide, press, prompt }
+import test_tabs { BrowserTab, TestColor, becomes_true, css, wait }
+import ../tabs { finish_pass, hard_pull, is_yellow, open_wide, press, prompt, shows, skip }
 
 with test_tabs
 
@@ -93,4 +93,27 @@ test "the autopilot waits for a full tank too, and its pass adds no stars" {
   expect gauge(tab, "fuel") < 1 and gauge(tab, "store") == 1
   _ = finish_pass(tab)
   expect tab.texts(css(".stars")) != ["☆☆☆"] and tab.texts(css("option"))[0] == "1. A new star"
+}
+
+fn is_fuel(color: TestColor) -> Bool { color.r < 130 and min(color.g, color.b) > 200 }
+fn is_dim_yellow(color: TestColor) -> Bool { 200 > color.r > color.g > color.b + 40 }
+
+test "the dock's store is seen to empty, and brackets mark the tug's clump" {
+  set_time_limit(720s)
+  tab = open_wide("1. A new star", hard_pull)
+  skip(tab, 5s)
+  expect shows(tab, 961, 170, is_fuel) and shows(tab, 1044, 170, is_fuel)
+  expect shows(tab, 166, 215, is_yellow) and shows(tab, 298, 330, is_yellow)
+
+  // The right tank is now half empty, and the tug has an order for Flint.
+  tab.set_gpu_drawing(false)
+  wait(11s)
+  tab.press("down")
+  skip(tab, 500ms)
+  expect shows(tab, 898, 118, is_fuel) and shows(tab, 997, 147, is_fuel)
+  expect not shows(tab, 997, 118, is_fuel)
+  expect shows(tab, 262, 521, is_dim_yellow)
+  tab.press("x")
+  wait(200ms)
+  expect not shows(tab, 262, 521, is_dim_yellow, reach: 10)
 }

@@ -5,6 +5,7 @@ import shading { Rgb, Vec2, black, direction, smoothstep, tanh, transparent, vec
 import ../world { World }
 import ./backdrop
 import ./dinosaurs
+import ./dock
 import ./fire
 import ./forest
 import ./marks { Marks }
@@ -50,6 +51,7 @@ fn draw_scene(edit pass: RenderPass, world: World, exposure: Exposure) {
   forest.draw(edit pass, world.land, exposure)
   planet.draw_globe(edit pass, world.land, exposure)
   dinosaurs.draw(edit pass, world.herd, exposure)
+  dock.draw(edit pass, world.flight.tug.fuel, exposure)
 
   var guides = Marks {}
   paths.add_marks(edit guides, world)

@@ -8,6 +8,7 @@ import ../space/flight { Flight }
 import ./marks { Line, Marks, Ring, Spot }
 import ./paint { Exposure, limb }
 
+const frame_color: Rgb = rgb(1, 0.62, 0.03)
 const field_color: Rgb = rgb(0.2, 0.75, 1)
 
 // `back` points away from what it's towing.
@@ -43,13 +44,14 @@ fn hull_at(at: Vec2, exposure: Exposure) -> Rgba {
   exposure.lay(edit color, engine, if at.y < 0.15 { rgb(0.85, 0.18, 0.06) } else { gray(0.85) })
   exposure.lay(edit color, cabin, gray(0.85))
   exposure.lay(edit color, (at - vec2(0, 1.8)).length() - 0.32, rgb(0.02, 0.2, 0.5))
-  exposure.lay(edit color, frame, rgb(1, 0.62, 0.03))
+  exposure.lay(edit color, frame, frame_color)
   exposure.lay(edit color, frame + 0.55, core)
   color
 }
 
 pub fn add_marks(edit marks: Marks, flight: Flight) {
   add_exhaust(edit marks, flight)
+  add_brackets(edit marks, flight)
   tug = flight.tug
   if tug.is_docked() { return }
 
@@ -66,6 +68,19 @@ pub fn add_marks(edit marks: Marks, flight: Flight) {
   for stone in flight.stones {
     strength = saturate(tug.pull_at(stone.at).length() * 6).powi(3)
     marks.lines.push(Line { from: tug.at, to: stone.at, color: field_color * (strength * 0.05) })
+  }
+}
+
+// Brackets in the tug's own yellow mark its clump. They're dim while it's only an order.
+fn add_brackets(edit marks: Marks, flight: Flight) {
+  clump = flight.station?.clump else return
+  bulk = flight.track_of(clump)?.bulk else panic("the tug's clump is in flight")
+  color = frame_color * if flight.tow() is none { 0.3 } else { 1.4 }
+  for corner in [vec2(-1, -1), vec2(1, -1), vec2(-1, 1), vec2(1, 1)] {
+    at = bulk.at + corner * (bulk.radius + 1)
+    for along in [vec2(corner.x, 0), vec2(0, corner.y)] {
+      marks.lines.push(Line { from: at, to: at - along * (1 + bulk.radius / 5), color, width: 2 })
+    }
   }
 }
 

@@ -40,6 +40,8 @@ canvas { position: fixed; inset: 0; width: 100%; height: 100%; touch-action: non
 
 .family { bottom: var(--edge); left: var(--edge); width: 21.5rem; }
 .family [role="tree"] { max-height: 26vh; border: 0; background: none; }
+/* The button sits on top of the panel, so that no row moves when it comes or goes. */
+.family > button { position: absolute; bottom: calc(100% + 0.3rem); left: 0; }
 .story { display: flex; flex: 1; gap: 0.45rem; align-items: baseline; white-space: nowrap; }
 .story .news { margin-left: auto; color: var(--escaped); }
 .story .threat { color: var(--landed); }

@@ -4,7 +4,18 @@ import shading { vec2 }
 import widgets/shortcuts { Command, Listener }
 import ./game
 
-pub type Order = up | down | left | right | recall | autopilot | pause | speed | restart | help
+pub type Order =
+  | up
+  | down
+  | left
+  | right
+  | recall
+  | unchoose
+  | autopilot
+  | pause
+  | speed
+  | restart
+  | help
 
 pub const all: List<Command<Order>> = [
   Command { id: :up, label: "Move the tug up", keys: "up" },
@@ -12,6 +23,7 @@ pub const all: List<Command<Order>> = [
   Command { id: :left, label: "Move the tug left", keys: "left" },
   Command { id: :right, label: "Move the tug right", keys: "right" },
   Command { id: :recall, label: "Let go", keys: "x" },
+  Command { id: :unchoose, label: "Clear the choice, and tow the nearest", keys: "c" },
   Command { id: :autopilot, label: "Autopilot", keys: "a" },
   Command { id: :pause, label: "Pause", keys: "p" },
   Command { id: :speed, label: "Fast forward", keys: "f" },
@@ -30,6 +42,7 @@ pub fn press(event: KeyEvent) {
     :left => game.nudge(vec2(-1, 0))
     :right => game.nudge(vec2(1, 0))
     :recall => game.recall_tug()
+    :unchoose => game.choose(none)
     :autopilot => game.toggle_autopilot()
     :pause => game.toggle_pause()
     :speed => game.toggle_speed()

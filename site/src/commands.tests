@@ -116,3 +116,23 @@ test "someone who comes by Tab works the list and the tree, whatever the pointer
     expect tab.is_disabled("Let go") and tab.count(css("[aria-pressed=true]")) == 0
   }
 }
+
+test "C, the button and a new pass each clear the choice, and choosing sends no tug" {
+  tab = open_tab("/")
+  for way in ["c", "Tow nearest", "r"] {
+    expect not tab.is_visible("Tow nearest")
+    tab.click(css(".story"))
+    expect tab.is_visible("Tow nearest") and tab.count(css(".chosen, [aria-selected=true]")) == 2
+    expect tab.is_disabled("Let go")
+    if way.size == 1 { tab.press(way) } else { tab.click(way) }
+    expect tab.count(css(".chosen, [aria-selected=true]")) == 0
+  }
+}
+
+test "choosing leaves the autopilot on" {
+  tab = open_tab("/")
+  tab.press("a")
+  tab.click(css(".story"))
+  tab.press("c")
+  expect tab.attribute("Autopilot", "aria-pressed") == "true"
+}

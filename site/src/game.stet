@@ -1,5 +1,6 @@
 // The page's state, and the ways in which it can change.
 import shading { Vec2 }
+import ./rules/census { ClumpId }
 import ./scoreboard { Scoreboard }
 import ./space/encounters
 import ./space/flight { steps_a_second }
@@ -117,16 +118,12 @@ pub fn lift(pointer: Int) {
   if @hold?.pointer == pointer { @hold = none }
 }
 
-// Moves the tug a little, in a direction across the window. If it has no station, it goes to a safe
-// distance on that side of the largest clump.
+// Moves the tug in a direction across the window.
 pub fn nudge(in_window: Vec2) {
-  way = @world.camera.orient(in_window)
-  if @world.flight.station is some(station) {
-    send_tug(@world.flight.place_of(station).0 + way)
-  } else if @world.flight.tracks.first()?.bulk is some(largest) {
-    send_tug(largest.at + way * (largest.radius + 11))
-  }
+  if @world.flight.place_toward(@world.camera.orient(in_window)) is some(place) { send_tug(place) }
 }
+
+pub fn choose(clump: ClumpId?) { @world.flight.choose(clump) }
 
 pub fn recall_tug() {
   (@has_autopilot, @hold) = (false, none)

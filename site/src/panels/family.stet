@@ -8,8 +8,8 @@ import ../rules/census { ClumpId }
 import ../scene/paint { clump_color }
 import ./lineage { Story, name_of }
 
-// The id of the row that was last chosen in the tree, whose name tag stands out.
-var chosen: Text? = none
+live chosen = game.world.flight.chosen
+live chosen_row = @chosen.map(id => "{id}")
 
 // A branch is open unless someone has closed it, so that a new clump shows at once.
 var closed = List<Text>()
@@ -18,11 +18,12 @@ var closed = List<Text>()
 task forget_rows {
   restart on game.pass_number
 
-  @chosen = none
   @closed = []
 }
 
 live stories = lineage.stories(game.world.flight)
+
+fn clump_in(row_id: Str) -> ClumpId { row_id.to_int() else panic("a row's id is its clump's") }
 
 pub view FamilyTree() {
   live outline = trees.from_records(
@@ -34,10 +35,10 @@ pub view FamilyTree() {
   live branches = @stories.filter_map(story => story.parent.map(id => "{id}"))
   live tree = tree_view.tree(
     @outline,
-    selected: @chosen,
+    selected: @chosen_row,
     open: @branches.filter(id => not @closed.has(id)),
     selects_branches: true,
-    on.select: @chosen = value,
+    on.select: game.choose(clump_in(value)),
     on.open: @closed = @branches.filter(id => not value.has(id)),
   )
   live loose = game.world.flight.tracks.count(track => track.clump is none)
@@ -59,6 +60,16 @@ pub view FamilyTree() {
         </tree_view.TreeRow>
       }
     </tree_view.Rows>
+    if @chosen is not none {
+      <button
+        class="small"
+        data-tip="Clear the choice"
+        data-tip-keys="C"
+        on.click={game.choose(none)}
+      >
+        "Tow nearest"
+      </button>
+    }
   </section>
 }
 
@@ -90,7 +101,7 @@ pub view NameTags() {
     for tag in @tags {
       <div
         class="tag"
-        class.chosen={@chosen == "{tag.clump}"}
+        class.chosen={@chosen == tag.clump}
         style.left="{tag.at.x}%"
         style.top="{tag.at.y}%"
       >

@@ -35,6 +35,9 @@ const north: Vec2 = vec2(0, -1)
 // The tug never parks nearer than this to its clump.
 const least_gap: F32 = 3
 
+// A first arrow sends it this far beyond the farthest stone, where the pull is gentle.
+const safe_gap: F32 = 11
+
 // The place that the tug holds: `gap` beyond a clump's edge in the direction `bearing`.
 // If the near stones are drawn toward the tug, it backs away and draws them out farther. When only
 // loose stones are left, a station has no clump, and is measured from the planet's center.
@@ -44,6 +47,7 @@ pub type Event = landed(stone: Stone, body: Body) | escaped(stone: Stone)
 
 // `stones` has only those in flight. With no station, the tug goes back to its dock. One that ran
 // dry does so too, and a station is then an order for when it may leave.
+// `chosen` is the clump that the player wants to tow, whichever is nearest.
 // `last_in_tide` is the latest step at which a clump's center was inside a moon's ring.
 pub type Flight {
   pub readonly moons: List<Moon>,
@@ -53,6 +57,7 @@ pub type Flight {
   pub readonly tug: Tug = Tug {},
   pub readonly station: Station? = none,
   pub readonly was_tug_sent: Bool = false,
+  pub readonly chosen: ClumpId? = none,
   pub readonly steps: Size = 0,
   pub readonly is_over: Bool = false,
   pub readonly last_in_tide: Size? = none,
@@ -145,16 +150,37 @@ pub fn Flight.order_tug(edit self, station: Station) {
   if @can_tow() { (@station, @was_tug_sent) = (station, true) }
 }
 
-// Sends the tug to a place, from where it keeps pace with the nearest clump.
+// Choosing a clump that's gone is the same as choosing none.
+pub fn Flight.choose(edit self, clump: ClumpId?) {
+  @chosen = if clump is some(id) and @track_of(id) is not none { clump } else { none }
+}
+
+pub fn Flight.chosen_track(self) -> read Track? {
+  @track_of(try @chosen) else panic("the chosen clump is in flight")
+}
+
+// Sends the tug to a place, from where it keeps pace with the chosen clump, or else the nearest.
 pub fn Flight.send_tug(edit self, to: Vec2) {
   clumps = @tracks.filter(track => track.clump is not none)
-  if clumps.min_by(track => (to - track.bulk.at).length()) is some(nearest) {
-    bearing = (to - nearest.bulk.at).normalize() else north
-    gap = (to - nearest.bulk.at).length() - @extent(nearest, bearing)
-    @order_tug(Station { clump: nearest.clump, bearing, gap: max(gap, least_gap) })
+  nearest: read Track? = clumps.min_by(track => (to - track.bulk.at).length())
+  if (if @chosen is none { nearest } else { @chosen_track() }) is some(towed) {
+    bearing = (to - towed.bulk.at).normalize() else north
+    gap = (to - towed.bulk.at).length() - @extent(towed, bearing)
+    @order_tug(Station { clump: towed.clump, bearing, gap: max(gap, least_gap) })
   } else {
     @order_tug(Station { clump: none, bearing: to.normalize() else north, gap: to.length() })
   }
+}
+
+// Where an arrow sends the tug. That's a little way from its station, unless it has none or another
+// clump is chosen. Then it's a safe distance on that side of the chosen clump, or else the largest.
+pub fn Flight.place_toward(self, way: Vec2) -> Vec2? {
+  if @station is some(station) and (@chosen is none or station.clump == @chosen) {
+    return @place_of(station).0 + way
+  }
+
+  bulk = @chosen_track()?.bulk else try @tracks.first()?.bulk
+  bulk.at + way * (bulk.radius + safe_gap)
 }
 
 pub fn Flight.recall_tug(edit self) { @station = none }
@@ -174,7 +200,7 @@ pub fn Flight.tug_goal(self) -> (Vec2, Vec2) {
 }
 
 // Where a station is now, and how fast it's moving.
-pub fn Flight.place_of(self, station: Station) -> (Vec2, Vec2) {
+fn Flight.place_of(self, station: Station) -> (Vec2, Vec2) {
   clump = station.clump else return (station.bearing * station.gap, Vec2.zero())
   track = @track_of(clump) else panic("the tug's clump is in flight")
   distance = @extent(track, station.bearing) + station.gap
@@ -302,7 +328,8 @@ fn drop_settled(edit stones: List<Stone>, census: Census) {
   stones.retain(stone => census.entries[stone.id].fate == :flying)
 }
 
-// If the tug's clump has gone, it stays with whichever swallowed it, or else goes home.
+// If the tug's clump has gone, it stays with whichever swallowed it, or else goes home. The choice
+// passes on in the same way, or is cleared.
 fn Flight.follow_clumps(edit self) {
   claim if old @station is some(before)
       and before.clump is some(towed)
@@ -322,9 +349,16 @@ fn Flight.follow_clumps(edit self) {
   }
 
   @tracks = tracks.follow(@stones, @census, @moons, @time())
-  if @station is some(station) and station.clump is some(towed) and @track_of(towed) is none {
-    heir = @census.clumps[towed].joined
-    is_in_flight = heir is some(clump) and @track_of(clump) is not none
-    @station = if is_in_flight { Station { ..station, clump: heir } } else { none }
+  if @station is some(station) and station.clump is some(towed) {
+    @station = @carried_on(towed).map(clump => Station { ..station, clump })
   }
+
+  if @chosen is some(chosen) { @chosen = @carried_on(chosen) }
+}
+
+// The clump itself while it's in flight, and then the one that swallowed it, if that is.
+fn Flight.carried_on(self, clump: ClumpId) -> ClumpId? {
+  if @track_of(clump) is not none { return clump }
+  heir = try @census.clumps[clump].joined
+  if @track_of(heir) is none { none } else { heir }
 }

@@ -41,3 +41,19 @@ test "the autopilot waits for a full tank, and then goes out again" {
 
   expect most_fuel == full_tank and not flight.tug.is_docked()
 }
+
+test "the autopilot ignores the choice" {
+  var plain = Flight(encounters.all[4])
+  while plain.tracks.count(track => track.clump is not none) < 2 { plain.step() }
+  var choosy = copy plain
+  choosy.choose(choosy.tracks[1].clump)
+  for _ in 0..3 * steps_a_second {
+    steer(edit plain)
+    steer(edit choosy)
+    expect choosy.station == plain.station
+    plain.step()
+    choosy.step()
+  }
+
+  expect choosy.chosen is not none and choosy.station?.clump == choosy.tracks[0].clump
+}

@@ -3,6 +3,7 @@ import browser
 import shading { vec2 }
 import widgets/shortcuts { Command, Listener }
 import ./game
+import ./panels/family
 
 pub type Order =
   | up
@@ -10,6 +11,7 @@ pub type Order =
   | left
   | right
   | recall
+  | choose_next
   | unchoose
   | autopilot
   | pause
@@ -23,6 +25,7 @@ pub const all: List<Command<Order>> = [
   Command { id: :left, label: "Move the tug left", keys: "left" },
   Command { id: :right, label: "Move the tug right", keys: "right" },
   Command { id: :recall, label: "Let go", keys: "x" },
+  Command { id: :choose_next, label: "Choose the next clump in danger", keys: "n" },
   Command { id: :unchoose, label: "Clear the choice, and tow the nearest", keys: "c" },
   Command { id: :autopilot, label: "Autopilot", keys: "a" },
   Command { id: :pause, label: "Pause", keys: "p" },
@@ -42,6 +45,7 @@ pub fn press(event: KeyEvent) {
     :left => game.nudge(vec2(-1, 0))
     :right => game.nudge(vec2(1, 0))
     :recall => game.recall_tug()
+    :choose_next => family.choose_next_threat()
     :unchoose => game.choose(none)
     :autopilot => game.toggle_autopilot()
     :pause => game.toggle_pause()

@@ -68,7 +68,7 @@ view Help() {
   <Dialog aria-label="How to play" class="help" on.close={game.show_help(false)}>
     <h2>"How to play"</h2>
     <p>
-      "Press or drag to place the tug. It keeps pace with the nearest clump, and tows it by gravity."
+      "Press or drag to place the tug. It keeps pace with the nearest clump, or the one that you choose in the tree, and tows it by gravity. It refuels at its dock, until the store is empty."
     </p>
     <p>
       "A path shows where a clump would go if you let go now. Red hits, orange grazes and green misses. Violet ends on a moon, or stays in orbit."

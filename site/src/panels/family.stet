@@ -6,7 +6,7 @@ import ../commands
 import ../game
 import ../rules/census { ClumpId }
 import ../scene/paint { clump_color }
-import ./lineage { Story, name_of }
+import ./lineage { Story, clump_in, name_of }
 
 live chosen = game.world.flight.chosen
 live chosen_row = @chosen.map(id => "{id}")
@@ -23,15 +23,16 @@ task forget_rows {
 
 live stories = lineage.stories(game.world.flight)
 
-fn clump_in(row_id: Str) -> ClumpId { row_id.to_int() else panic("a row's id is its clump's") }
+// This counts the times that N has found a clump. It may be the one that was already chosen.
+var finds = 0
+
+pub fn choose_next_threat() {
+  game.choose(lineage.next_threat(@stories, @chosen) else return)
+  @finds += 1
+}
 
 pub view FamilyTree() {
-  live outline = trees.from_records(
-    @stories,
-    story => trees.Item { id: "{story.id}", label: name_of(story.id) },
-    story => story.parent.map(id => "{id}"),
-  )
-
+  live outline = lineage.outline(@stories)
   live branches = @stories.filter_map(story => story.parent.map(id => "{id}"))
   live tree = tree_view.tree(
     @outline,
@@ -42,6 +43,14 @@ pub view FamilyTree() {
     on.open: @closed = @branches.filter(id => not value.has(id)),
   )
   live loose = game.world.flight.tracks.count(track => track.clump is none)
+
+  task show_found_row {
+    restart on @finds
+
+    if @chosen_row is some(id) and trees.find(@outline, id) is some(position) {
+      @tree.go_to(position)
+    }
+  }
 
   // Only the keyboard gives the tree the focus. A finger's tap is a mousedown too.
   <section class="panel family" on.mousedown.prevent={commands.take_back_keys()}>

@@ -1,4 +1,5 @@
 // Each clump's story, in words.
+import extra/viewers/trees
 import ../rules/census { ClumpId }
 import ../rules/watch { surveys_a_second }
 import ../space/flight { Flight }
@@ -46,6 +47,25 @@ pub fn stories(flight: Flight) -> List<Story> {
       is_threat: forecast is some(ahead) and ahead.outlook.is_threat(),
     }
   })
+}
+
+// The rows of the family tree, each under its parent.
+pub fn outline(stories: [Story]) -> trees.Tree {
+  trees.from_records(
+    stories,
+    story => trees.Item { id: "{story.id}", label: name_of(story.id) },
+    story => story.parent.map(id => "{id}"),
+  )
+}
+
+pub fn clump_in(row_id: Str) -> ClumpId { row_id.to_int() else panic("a row's id is its clump's") }
+
+// The first clump that will hit or graze, going down the whole tree from the row after the chosen
+// one, or from the top, and wrapping round.
+pub fn next_threat(stories: [Story], chosen: ClumpId?) -> ClumpId? {
+  rows = outline(stories).nodes.map(node => clump_in(node.value.id))
+  start = rows.find_where(id => id == chosen).map(row => row + 1) else 0
+  (rows[start..] + rows[..start]).first_where(id => stories[id].is_threat)
 }
 
 fn describe(forecast: Forecast) -> Text {

@@ -51,3 +51,30 @@ test news_of {
   :misses, true    => "will miss, via a tide"
   :misses, false   => "will miss"
 }
+
+// The tree reads 0, 1, 3, 2, 4, since 3 broke from 1.
+fn next_of(threats: List<Int>, chosen: ClumpId?) -> ClumpId? {
+  parents: List<ClumpId?> = [none, 0, 0, 1, 0]
+  family = List.filled_by(5, id => Story {
+    id,
+    parent: parents[id],
+    born_second: 0,
+    flying: 4,
+    news: "",
+    is_threat: threats.has(id),
+  })
+
+  next_threat(family, chosen)
+}
+
+test next_of {
+  [0, 2], none => 0
+  [2, 3], none => 3
+  [2, 3], 3    => 2
+  [2, 3], 2    => 3
+  [1, 4], 3    => 4
+  [0, 1], 4    => 0
+  [2], 2       => 2
+  [], 2        => none
+  [], none     => none
+}

@@ -90,6 +90,7 @@ canvas { position: fixed; inset: 0; width: 100%; height: 100%; touch-action: non
 
 dialog { border: 1px solid #ffffff26; background: #10102af2; }
 .help { font-size: 0.9rem; }
+.help dl > div { padding-block: 0.05rem; }
 
 .tally { --row-background: transparent; width: min(25rem, 100% - 1rem); font-size: 0.9rem; }
 .tally::backdrop { background: none; }

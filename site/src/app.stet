@@ -2,7 +2,9 @@
 import browser
 import gpu
 import graphics
+import page
 import shading { Vec2, vec2 }
+import ./clearing { Area }
 import ./commands
 import ./game
 import ./panels/console { Controls }
@@ -35,11 +37,25 @@ task play {
   loop {
     now = await Window.next_frame()
     graphics.resize_to_display(canvas)
+    if game.world.flight.chosen is not none { game.set_clearing(find_clearing()) }
     game.advance((now - last_frame) / 1000.0)
     game.resize(F32(max(canvas.width, 1)) / F32(max(canvas.height, 1)))
     picture.draw(canvas, game.world)
     last_frame = now
   }
+}
+
+// The panels change size with the window and with what they say, so they're measured as drawn.
+fn find_clearing() -> Area {
+  panels = [".heading", ".counts", ".family", ".family > button", ".console"].filter_map(area_of)
+  sky = area_of("canvas") else panic("the page has a canvas")
+  clearing.among(panels, sky.high)
+}
+
+fn area_of(selector: Str) -> Area? {
+  rect = try page.rect(selector)
+  low = vec2(F32(rect.x), F32(rect.y))
+  Area { low, high: low + vec2(F32(rect.width), F32(rect.height)) }
 }
 
 fn place_of(event: PointerEvent) -> Vec2 {

@@ -1,5 +1,6 @@
 // The page's state, and the ways in which it can change.
 import shading { Vec2 }
+import ./clearing { Area }
 import ./rules/census { ClumpId }
 import ./scoreboard { Scoreboard }
 import ./space/encounters
@@ -52,7 +53,11 @@ const fast_speed = 4.0
 
 pub fn advance(seconds: F64) {
   if @hold is some(hold) { point(hold.pointer, hold.at) }
-  if @is_paused or @shows_help { return }
+  if @is_paused or @shows_help {
+    // Someone who has paused to aim needs to see the clump that they choose.
+    if @world.flight.chosen is not none { @world.move_camera(F32(min(seconds, longest_frame))) }
+    return
+  }
 
   speed = if @is_fast { fast_speed } else { 1.0 }
   @steps_owed += min(seconds, longest_frame) * speed * F64(steps_a_second)
@@ -83,6 +88,8 @@ fn linger(seconds: F64) {
 
 // `aspect` is the window's width over its height.
 pub fn resize(aspect: F32) { @world.camera.aspect = aspect }
+
+pub fn set_clearing(clear: Area) { @world.camera.clear = clear }
 
 pub fn begin(number: Int) {
   aspect = @world.camera.aspect

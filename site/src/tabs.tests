@@ -53,6 +53,10 @@ pub fn press(tab: BrowserTab, x: F64, y: F64) {
 
 pub fn prompt(tab: BrowserTab) -> Text { tab.texts(css(".prompt"))[0] }
 
+pub fn gauge(tab: BrowserTab, id: Str) -> F64 {
+  tab.attribute(css("#{id}"), "value")?.to_float() else panic("a gauge has a number")
+}
+
 // Runs the pass to its end, and gives the tally's title.
 pub fn finish_pass(tab: BrowserTab) -> Text {
   tab.click("Fast forward")

@@ -27,7 +27,11 @@ pub fn World.step(edit self) {
   @land.cool(step_seconds)
   @herd.step(Mood.of(@flight), @flight.time(), step_seconds)
   @trails.extend(@flight)
-  @camera.follow(@flight.tracks, step_seconds)
+  @move_camera(step_seconds)
+}
+
+pub fn World.move_camera(edit self, seconds: F32) {
+  @camera.follow(@flight.tracks, @flight.chosen_track()?.bulk, seconds)
 }
 
 fn World.witness(edit self, event: Event) {

@@ -1,6 +1,7 @@
 // Choosing a clump, as the page shows it.
+import page { Rect }
 import test_tabs { BrowserTab, css, wait }
-import ../tabs { hard_pull, is_yellow, open_wide, shows, skip }
+import ../tabs { gauge, hard_pull, is_yellow, open_wide, prompt, shows, skip }
 
 with test_tabs
 
@@ -75,4 +76,72 @@ test "with nothing in danger, N leaves the choice as it is" {
   tab.click(css(".story"))
   tab.press("n")
   expect is_chosen(tab, "Chicxulub")
+}
+
+test "an arrow is kept for the chosen clump while the tug refuels, unless it's let go" {
+  set_time_limit(720s)
+  lets_go = each(false, true)
+  tab = open_wide("1. A new star", hard_pull)
+  wait(16s)
+  tab.press("n")
+  expect is_chosen(tab, "Chicxulub") and tab.is_disabled("Let go")
+  tab.press("down")
+  wait(1s)
+  expect tab.is_enabled("Let go") and prompt(tab).starts_with("The tug is refuelling")
+  if lets_go { tab.press("x") }
+  skip(tab, 3s)
+  expect is_chosen(tab, "Chicxulub") and gauge(tab, "store") == 1
+  expect (gauge(tab, "fuel") == 1) == lets_go and tab.is_disabled("Let go") == lets_go
+
+  // The tug is below Chicxulub and right beside Jasper, and the brackets are round Chicxulub.
+  expect shows(tab, 338, 513, is_yellow, reach: 12) != lets_go
+  expect shows(tab, 226, 228, is_yellow) != lets_go
+}
+
+// Whether a name tag, and the place above it where its clump is, can be seen.
+fn is_in_the_clear(tab: BrowserTab, name: Str) -> Bool {
+  tag = tab.bounding_box(css(".tag", text: name))
+  both = Rect { x: tag.x, y: tag.y - 30, width: tag.width, height: tag.height + 30 }
+  sky = tab.bounding_box(css("canvas"))
+  for panel in [".heading", ".counts", ".family", ".family > button", ".console"] {
+    if tab.count(css(panel)) == 0 { continue }
+    box = tab.bounding_box(css(panel))
+    if both.overlaps(Rect { x: box.x, y: box.y, width: box.width, height: box.height }) {
+      return false
+    }
+  }
+
+  0 <= both.x <= sky.width - both.width and 0 <= both.y <= sky.height - both.height
+}
+
+test "a chosen clump is kept clear of the panels, until it escapes" {
+  set_time_limit(720s)
+  (width, height) = each((1280, 720), (390, 800), (844, 390))
+  tab = open_wide("1. A new star", hard_pull)
+  tab.resize(width, height)
+  wait(16s)
+  tab.click(css(".story b", text: "Flint"))
+  wait(2s)
+  for _ in 19..=25 {
+    wait(1s)
+    expect is_chosen(tab, "Flint") and is_in_the_clear(tab, "Flint")
+  }
+
+  wait(2s)
+  expect tab.has_text(css("[role=tree]"), "escaped") and tab.count(css(".tag", text: "Flint")) == 0
+  expect marked(tab).is_empty() and not tab.is_visible("Tow nearest")
+}
+
+test "in a pause, the picture only moves for a chosen clump" {
+  set_time_limit(720s)
+  tab = open_wide("1. A new star", hard_pull)
+  wait(20s)
+  tab.press("p")
+  hidden = tab.bounding_box(css(".tag", text: "Flint"))
+  wait(1s)
+  expect tab.bounding_box(css(".tag", text: "Flint")) == hidden
+    and not is_in_the_clear(tab, "Flint")
+  tab.click(css(".story b", text: "Flint"))
+  wait(3s)
+  expect is_in_the_clear(tab, "Flint")
 }

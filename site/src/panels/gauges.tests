@@ -1,12 +1,8 @@
 // Refuelling, as the page shows it.
 import test_tabs { BrowserTab, TestColor, becomes_true, css, wait }
-import ../tabs { finish_pass, hard_pull, is_yellow, open_wide, press, prompt, shows, skip }
+import ../tabs { finish_pass, gauge, hard_pull, is_yellow, open_wide, press, prompt, shows, skip }
 
 with test_tabs
-
-fn gauge(tab: BrowserTab, id: Str) -> F64 {
-  tab.attribute(css("#{id}"), "value")?.to_float() else panic("a gauge has a number")
-}
 
 fn tank_and_store(tab: BrowserTab) -> (F64, F64) { (gauge(tab, "fuel"), gauge(tab, "store")) }
 

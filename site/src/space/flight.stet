@@ -36,7 +36,7 @@ const north: Vec2 = vec2(0, -1)
 const least_gap: F32 = 3
 
 // A first arrow sends it this far beyond the farthest stone, where the pull is gentle.
-const safe_gap: F32 = 11
+pub const safe_gap: F32 = 11
 
 // The place that the tug holds: `gap` beyond a clump's edge in the direction `bearing`.
 // If the near stones are drawn toward the tug, it backs away and draws them out farther. When only

@@ -15,6 +15,12 @@ fn prompt_for(flight: Flight, has_autopilot: Bool) -> Text {
     } and not (flight.last_in_tide is some(step) and flight.steps - step <= 3 * 60)
   }
 
+  // The opening prompt never returns, and the tug is only out of fuel when the store is too.
+  claim if result == "Press beside the asteroid to send the tug there." { not flight.was_tug_sent }
+  claim if result.starts_with("The tug is out of fuel") {
+    flight.tug.fuel.tank == 0 and flight.tug.fuel.store == 0
+  }
+
   can_let_go = flight.station is not none
   meets_tide = flight.tracks.any(track => track.clump is not none and track.forecast.meets_tide)
   if flight.is_over {

@@ -67,6 +67,7 @@ pub type Flight {
   claim every stone in @stones { @census.entries[stone.id].fate == :flying }
   // Escaping is no way round the wait for a split.
   claim @census.clumps_escape_whole()
+  claim @station is none or @was_tug_sent
 
 // Whether these stones are in order, and include every one that's in flight.
 spec fn lists_flying(stones: [Stone], census: Census) -> Bool {
@@ -81,6 +82,8 @@ spec fn lists_flying(stones: [Stone], census: Census) -> Bool {
 
 pub fn Flight.new(encounter: Encounter) -> Flight {
   claim result.last_in_tide == if result.has_clump_in_ring() { some(result.steps) } else { none }
+  claim result.tug.fuel.tank == full_tank and result.tug.fuel.store == 2 * full_tank
+  claim result.chosen is none and result.station is none
 
   stones = encounter.asteroid()
   var flight = Flight { moons: encounter.moons, stones, census: Census(stones.size), tracks: [] }
@@ -147,11 +150,20 @@ pub fn Flight.tow(self) -> Station? {
 }
 
 pub fn Flight.order_tug(edit self, station: Station) {
+  claim identical(
+    self,
+    if old @can_tow() { Flight { ..old self, station, was_tug_sent: true } } else { old self },
+  )
+
   if @can_tow() { (@station, @was_tug_sent) = (station, true) }
 }
 
 // Choosing a clump that's gone is the same as choosing none.
 pub fn Flight.choose(edit self, clump: ClumpId?) {
+  // Choosing never moves the tug, or changes an order.
+  claim identical(self, Flight { ..old self, chosen: @chosen })
+  claim @chosen == if @tracks.any(track => track.clump == clump) { clump } else { none }
+
   @chosen = if clump is some(id) and @track_of(id) is not none { clump } else { none }
 }
 
@@ -161,6 +173,13 @@ pub fn Flight.chosen_track(self) -> read Track? {
 
 // Sends the tug to a place, from where it keeps pace with the chosen clump, or else the nearest.
 pub fn Flight.send_tug(edit self, to: Vec2) {
+  spec takes_orders = not old @is_over and old @tug.fuel.tank + old @tug.fuel.store > 0
+  claim identical(self, Flight { ..old self, station: @station, was_tug_sent: @was_tug_sent })
+  claim if takes_orders { @station is not none } else { identical(self, old self) }
+
+  // While a clump is chosen, the tug is never sent to another.
+  claim if takes_orders and @chosen is not none { @station?.clump == @chosen }
+
   clumps = @tracks.filter(track => track.clump is not none)
   nearest: read Track? = clumps.min_by(track => (to - track.bulk.at).length())
   if (if @chosen is none { nearest } else { @chosen_track() }) is some(towed) {
@@ -195,6 +214,9 @@ fn Flight.extent(self, track: Track, bearing: Vec2) -> F32 {
 
 // Where the tug is bound for, and how fast that place is moving.
 pub fn Flight.tug_goal(self) -> (Vec2, Vec2) {
+  // One that ran dry is bound for its dock whatever its orders, as is one with none.
+  claim if @tug.fuel.is_refilling or @station is none { identical(result, (dock, Vec2.zero())) }
+
   station = @tow() else return (dock, Vec2.zero())
   @place_of(station)
 }
@@ -233,6 +255,23 @@ pub fn Flight.step(edit self) -> ignorable List<Event> {
   // No step with a clump in a ring goes unnoted, and none is forgotten before the next.
   claim @last_in_tide == if @has_clump_in_ring() { some(@steps) } else { old @last_in_tide }
 
+  // The tank gains only at the dock, and never after the pass is over.
+  spec before = old @tug.fuel
+  claim (@tug.is_docked() and not old @is_over)
+    or (@tug.fuel.store == before.store and @tug.fuel.tank <= before.tank)
+
+  // A tug that's waiting there gets half a tank a second, if it has room and the store has that
+  // much.
+  spec flow = min(full_tank / 120, min(before.store, full_tank - before.tank))
+  claim @tug.fuel.store == before.store or @tug.fuel.store == before.store - flow
+  claim if @tug.is_docked() and not old @is_over and (old @station is none or before.is_refilling) {
+    @tug.fuel.store == before.store - flow
+  }
+
+  // Running dry ends a tow, and the tug never goes out without an order.
+  claim if old @station is none or (before.tank > 0 and @tug.fuel.tank == 0) { @station is none }
+  claim @was_tug_sent == old @was_tug_sent
+
   if not @can_tow() { @station = none }
   (goal, drift) = @tug_goal()
   @tug.fly(goal, drift, step_seconds)
@@ -268,6 +307,9 @@ spec fn Flight.has_clump_in_ring(self) -> Bool {
 }
 
 fn Flight.move_stones(edit self) {
+  claim identical(@tug.at, old @tug.at) and @tug.fuel.store == old @tug.fuel.store
+  claim @tug.fuel.tank <= old @tug.fuel.tank
+
   now = @sky()
   heap.interact(edit @stones, step_seconds)
   for edit stone in @stones {
@@ -298,6 +340,7 @@ fn Flight.land_stones(edit self) -> List<Event> {
 // Stones that touch escape together. A clump with a gap in it waits until it has closed or split.
 fn Flight.survey(edit self) -> List<Event> {
   claim @census.surveys_taken == old @census.surveys_taken + 1 and @stones.size <= old @stones.size
+  claim if old @station is none { @station is none }
 
   touching = heap.survey(@stones, @census.original)
   @census.regroup(touching)
@@ -342,6 +385,17 @@ fn Flight.follow_clumps(edit self) {
   } else {
     identical(@station, old @station)
   }
+
+  claim @chosen
+    == if old @chosen is some(before) and @track_of(before) is none {
+      if @census.clumps[before].joined is some(heir) and @track_of(heir) is not none {
+        some(heir)
+      } else {
+        none
+      }
+    } else {
+      old @chosen
+    }
 
   // The tug is never left keeping pace with nothing.
   claim if @station is some(station) and station.clump is some(towed) {

@@ -67,6 +67,18 @@ test "N scrolls to its row, even one that's already chosen" {
   }
 }
 
+test "N opens the branch of the only clump in danger, even if it's already chosen" {
+  set_time_limit(720s)
+  tab = open_wide("5. String of pearls", "up{" left".repeat(12)}")
+  wait(30s)
+  for key in ["p", "n"] { tab.press(key) }
+  expect is_chosen(tab, "Jasper")
+  tab.click(css(top_arrow))
+  expect tab.texts(css(".story b")) == ["Chicxulub"]
+  tab.press("n")
+  expect is_chosen(tab, "Jasper") and is_row_in_view(tab)
+}
+
 test "with nothing in danger, N leaves the choice as it is" {
   set_time_limit(720s)
   tab = open_wide("1. A new star", "up")

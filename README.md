@@ -49,7 +49,11 @@ These are proved of the pass and its figures:
 - A pass ends just when the rule below says, counting 60 steps to a second. Before 200 seconds, it's never called off while a forecast says that stones will hit or graze.
 - A path that doesn't hit grazes just when its forecast's clearance is under half a unit for a clump, or under nothing for a loose stone.
 - The prompt never gives the all-clear while a forecast hits or grazes, nor within 180 steps of one at which a clump's tracked center was in a moon's tide.
-- If the tug's clump has gone when the forecasts are renewed, the tug is sent to the clump that swallowed it if that's still in flight, and otherwise home.
+- If the tug's clump has gone when the forecasts are renewed, the tug is sent to the clump that swallowed it if that's still in flight, and otherwise home. A kept order and the choice pass on, or lapse, in the same way.
+- Fuel in the tank, in the store and burned always adds up to three tanks, and the tank is never overfull. In a step, it gains only at the dock, and never after the pass is over. A tug that's waiting there gets half a tank a second, while it has room and the store has fuel.
+- Running dry ends a tow. The tug is then bound for its dock, whatever its orders, until its tank is full or the store is empty. A step never gives it an order.
+- A press or an arrow that reaches the pass is taken unless the pass is over or all the fuel is gone. While a clump is chosen, it's for that clump and no other. Choosing changes nothing but the choice.
+- The prompt says "out of fuel" only when the tank and the store are both empty, and gives the opening line only if the tug hasn't been sent. The tally's figure for the fuel is the nearest tenth.
 - Given the census, the number of survivors and whether the waiver applies, each star is given exactly when "Playing" says, and needs the ones before it.
 - Of the verdicts that the scoreboard is given for a pass, only the last counts, and none costs the stars of an earlier pass.
 - The final tally counts each stone once, under its clump and its fate, and adds up to the original asteroid. "Missed the planet" is all that are neither on it nor in flight.
@@ -60,9 +64,11 @@ The proofs stop at the physics, and at what the views do with those figures. The
 - Which part keeps the name in a split or a merge.
 - That each survey renews the forecast of every clump and loose stone, from its own stones, and how near the planet it passes. That a moon's tide reaches to its dashed ring. A forecast needn't come true, and is only tested to in some passes.
 - The physics: a gentle tow keeps the heap whole, a hard pull or a moon tears it, and the tug goes where it's sent. Each encounter is a disaster if it's left alone, the autopilot can win each, and a player who lets go when told can get three stars in each.
+- How much fuel a pull burns, that a tug which is passing through its dock takes none, and where beside its clump an order puts it. That the autopilot refuels, and ignores the choice.
+- Which clump `N` chooses, and that the picture keeps a chosen clump clear of the panels.
 - Which dinosaurs die, which encounter has the waiver, and which passes and verdicts reach the scoreboard.
 - The keys, the pointer and touch, and the rest of the prompt's advice, including that the all-clear does come. No test can click inside the open list of encounters, so they send the events of that click.
-- What the page shows. Its tests read the panels, including a tally with all four fates and a tree with grandchildren. They look in the picture for the stones, tug, paths, trails, planet, moon, trees, dinosaurs, fire and bones. They use a software GPU, and the page hasn't been tried on a real one.
+- What the page shows. Its tests read the panels, including a tally with all four fates and a tree with grandchildren. They look in the picture for the stones, tug, dock, brackets, paths, trails, planet, moon, trees, dinosaurs, fire and bones. They use a software GPU, and the page hasn't been tried on a real one.
 
 ## Where the brief and the tickets were silent
 - The largest part of a split keeps the name, however small it is. Its size includes any other stones that it joins in that same survey. Each other part becomes a new clump if it has four stones or more, and otherwise loose stones, which are in no clump. Four loose stones that gather make a new clump too.
@@ -74,7 +80,7 @@ The proofs stop at the physics, and at what the views do with those figures. The
 - A pass ends when no stone is in flight, or after 200 seconds. If nothing is forecast to hit or graze, it's called off after 100, or after 60 with at most 30 stones left. A forecast looks 90 seconds ahead. Any stones that are left go on moving, and the tally and the pass's stars follow them until another pass begins.
 - A tug rests at its dock when it's there and bound for nowhere else, so one that flies through takes no fuel.
 - An arrow moves a kept order a little, as it moves a tow. A pointer that's still held when the tank runs dry gives an order too, and so does the autopilot. A kept order's brackets are dim.
-- The picture moves to a chosen clump during a pause too, so that you can stop and aim.
+- The picture moves to a chosen clump during a pause too, so that you can stop and aim. It zooms out if that's needed to keep the planet in sight as well. The heading counts as a panel, and the tally doesn't.
 - The physics is tuned for play. Moons are very dense, near stones pull on each other harder than points would, and the tug has no pull at its dock and collides with nothing.
 
 ## The code
@@ -82,12 +88,13 @@ It's all in site/src.
 
 | | |
 |-|-|
-| rules/ | The census of stones and clumps and the final tally, in whole numbers, with their proofs |
+| rules/ | The census of stones and clumps, the final tally and the fuel, in whole numbers, with their proofs |
 | space/ | Gravity, the heap, the tug, forecasts, encounters and the autopilot. Start with flight.stet |
 | life/ | The dinosaurs, and the land that burns |
 | scene/ | The shaders. Start with picture.stet |
 | panels/ | The text and controls over the picture |
 | verdict.stet, scoreboard.stet | The stars of one pass, and the best of each encounter |
+| camera.stet, clearing.stet | What the picture shows, and the part of the window that no panel covers |
 | world.stet, game.stet, app.stet | One pass, the page's state, and the page |
 
 The page uses Stet's look, icons, dialog, tooltips, shortcuts, tree_view and data_table. It leaves out toasts, since a break-up would stack several over the sky, and the family tree already reports each split. It leaves out zoomable, since a drag steers the tug and the camera frames the scene by itself.

@@ -52,7 +52,7 @@ These are proved of the pass and its figures:
 - If the tug's clump has gone when the forecasts are renewed, the tug is sent to the clump that swallowed it if that's still in flight, and otherwise home. A kept order and the choice pass on, or lapse, in the same way.
 - Fuel in the tank, in the store and burned always adds up to three tanks, and the tank is never overfull. In a step, it gains only at the dock, and never after the pass is over. A tug that's waiting there gets half a tank a second, while it has room and the store has fuel.
 - Running dry ends a tow. The tug is then bound for its dock, whatever its orders, until its tank is full or the store is empty. A step never gives it an order.
-- A press or an arrow that reaches the pass is taken unless the pass is over or all the fuel is gone. While a clump is chosen, it's for that clump and no other. Choosing changes nothing but the choice.
+- The tug takes the player's order unless the pass is over or all the fuel is gone. While a clump is chosen, that order is for the chosen clump and no other. Choosing changes nothing but the choice, and letting go nothing but the order.
 - The prompt says "out of fuel" only when the tank and the store are both empty, and gives the opening line only if the tug hasn't been sent. The tally's figure for the fuel is the nearest tenth.
 - Given the census, the number of survivors and whether the waiver applies, each star is given exactly when "Playing" says, and needs the ones before it.
 - Of the verdicts that the scoreboard is given for a pass, only the last counts, and none costs the stars of an earlier pass.

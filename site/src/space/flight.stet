@@ -202,7 +202,11 @@ pub fn Flight.place_toward(self, way: Vec2) -> Vec2? {
   bulk.at + way * (bulk.radius + safe_gap)
 }
 
-pub fn Flight.recall_tug(edit self) { @station = none }
+pub fn Flight.recall_tug(edit self) {
+  claim identical(self, Flight { ..old self, station: none })
+
+  @station = none
+}
 
 // How far a clump reaches from its center, in one direction. This goes by the spread of all its
 // stones, so that one straggler hardly counts.

@@ -27,6 +27,13 @@ An asteroid is heading for a world of dinosaurs. It's only a heap of 180 stones,
 - The choice stays with the name in a split, and passes to the clump that swallows it in a merge. It's cleared when its clump is otherwise gone, by a new pass, and by choosing a gone clump's row.
 - Within three seconds, the picture brings the chosen clump clear of the panels, and keeps it so. It follows as far as it does for any clump: 140 units from the planet along the window's length, and 75 across.
 
+### Cracking a clump
+- `B` or **Crack** cuts the tug's clump through its center, square to the line from there to the tug, with a flash along the cut. The two sides move apart along that line at 2 units a second, on top of the motion that they had. The lighter side takes more of that, so their common center stays on its course.
+- The piece that comes away is named as in any split, once it has stayed apart for two seconds. It then has its own path and a row under its parent, and can be chosen and towed.
+- A crack burns **half a tank**, and the tug then lets go. It can be done again in the same pass, and the stars are given as ever.
+- The tug must be **within 30 units** of its clump's center, with at least half a tank, and the pass mustn't be paused. A kept order isn't enough. Otherwise the button is disabled, and `B` changes nothing.
+- The autopilot never cracks anything. If you crack while it has the tug, you take over.
+
 ## The rules
 The owner has settled these, as well as the margin and the wait under "Playing":
 - Stones in orbit cost no star until one comes down during that pass.

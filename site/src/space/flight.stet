@@ -5,7 +5,7 @@ import ../rules/census { Census, ClumpId }
 import ../rules/fuel { full_tank }
 import ../rules/watch { surveys_a_second }
 import ./encounters { Encounter }
-import ./heap { Stone }
+import ./heap { Bulk, Stone }
 import ./sky { Body, Moon, Sky, has_escaped }
 import ./tracks { Track }
 import ./tug { Tug, dock }
@@ -37,6 +37,11 @@ const least_gap: F32 = 3
 
 // A first arrow sends it this far beyond the farthest stone, where the pull is gentle.
 pub const safe_gap: F32 = 11
+
+// A crack burns this much, needs the tug this near, and parts the two sides at this speed.
+const crack_cost = full_tank / 2
+const crack_reach: F32 = 30
+const crack_speed: F32 = 2
 
 // The place that the tug holds: `gap` beyond a clump's edge in the direction `bearing`.
 // If the near stones are drawn toward the tug, it backs away and draws them out farther. When only
@@ -211,9 +216,12 @@ pub fn Flight.recall_tug(edit self) {
 // How far a clump reaches from its center, in one direction. This goes by the spread of all its
 // stones, so that one straggler hardly counts.
 fn Flight.extent(self, track: Track, bearing: Vec2) -> F32 {
-  members = @stones.filter(stone => @census.entries[stone.id].clump() == track.clump)
-  spread = members.sum(stone => (stone.at - track.bulk.at).dot(bearing).powi(2))
+  spread = @stones_in(track.clump).sum(stone => (stone.at - track.bulk.at).dot(bearing).powi(2))
   2 * (spread / F32(track.stone_count)).sqrt()
+}
+
+fn Flight.stones_in(self, clump: ClumpId?) -> List<Stone> {
+  @stones.filter(stone => @census.entries[stone.id].clump() == clump)
 }
 
 // Where the tug is bound for, and how fast that place is moving.
@@ -231,6 +239,49 @@ fn Flight.place_of(self, station: Station) -> (Vec2, Vec2) {
   track = @track_of(clump) else panic("the tug's clump is in flight")
   distance = @extent(track, station.bearing) + station.gap
   (track.bulk.at + station.bearing * distance, track.bulk.velocity)
+}
+
+// ## Cracking
+
+// A line through a clump's center, square to the direction `toward` the tug.
+pub data Cut { clump: ClumpId, bulk: Bulk, toward: Vec2 }
+
+fn Cut.has_on_near_side(self, stone: Stone) -> Bool { (stone.at - @bulk.at).dot(@toward) > 0 }
+
+// The cut that a crack would make now, or none if it would be refused.
+pub fn Flight.cut_in_reach(self) -> Cut? {
+  if @is_over or @tug.fuel.tank < crack_cost { return none }
+  station = try @tow()
+  clump = try station.clump
+
+  // A track can be a few steps old, and its stones may have landed since.
+  members = @stones_in(clump)
+  if members.is_empty() { return none }
+  bulk = Bulk.of(members)
+  offset = @tug.at - bulk.at
+  if offset.length() <= crack_reach {
+    Cut { clump, bulk, toward: offset.normalize() else station.bearing }
+  } else {
+    none
+  }
+}
+
+// Cracks the tug's clump and lets go, or returns none. The census finds the split as it does any.
+pub fn Flight.crack(edit self) -> ignorable Cut? {
+  cut = try @cut_in_reach()
+  members = @stones_in(cut.clump)
+
+  // Each side's speed goes by the other's weight, so that their common center keeps its course.
+  near_share = F32(members.count(stone => cut.has_on_near_side(stone))) / F32(members.size)
+  for edit stone in @stones {
+    if @census.entries[stone.id].clump() != cut.clump { continue }
+    share = if cut.has_on_near_side(stone) { 1 - near_share } else { -near_share }
+    stone.velocity += cut.toward * (crack_speed * share)
+  }
+
+  @tug.fuel.burn(crack_cost)
+  @recall_tug()
+  cut
 }
 
 // ## Moving on
@@ -354,7 +405,7 @@ fn Flight.survey(edit self) -> List<Event> {
     invariant lists_flying(@stones, @census) and @census.clumps_escape_whole()
 
     stones = @stones.filter(stone => touching.leaders[stone.id] == touching.leaders[group[0]])
-    bulk = heap.Bulk.of(stones)
+    bulk = Bulk.of(stones)
     if not has_escaped(bulk.at, bulk.velocity) { continue }
     if not @census.release(stones.map(stone => stone.id)) { continue }
     for stone in stones {

@@ -66,6 +66,7 @@ canvas { position: fixed; inset: 0; width: 100%; height: 100%; touch-action: non
 .dials label { color: var(--dim); font-size: 0.78rem; }
 .dials meter { width: 3.25rem; min-width: 100%; }
 .buttons { display: flex; gap: 0.3rem; justify-content: space-between; }
+.buttons > :not(.icon) { padding-inline: 0.45rem; }
 .buttons [aria-pressed="true"] { background: #5fb8ff38; box-shadow: inset 0 0 0 1px #5fb8ff; }
 
 /* The tug often works under the heading, so presses go through it. */
@@ -89,7 +90,7 @@ canvas { position: fixed; inset: 0; width: 100%; height: 100%; touch-action: non
 .prompt { color: #ffd27d; font-weight: 600; }
 
 dialog { border: 1px solid #ffffff26; background: #10102af2; }
-.help { font-size: 0.9rem; }
+.help { width: min(32rem, 100% - 1rem); font-size: 0.9rem; }
 .help dl > div { padding-block: 0.05rem; }
 
 .tally { --row-background: transparent; width: min(25rem, 100% - 1rem); font-size: 0.9rem; }
@@ -121,6 +122,7 @@ dialog { border: 1px solid #ffffff26; background: #10102af2; }
   .advice { display: none; }
   .console { left: var(--edge); gap: 0.3rem; }
   .dials meter { width: 0; }
+  .buttons { gap: 0; }
   .counts { top: auto; bottom: 5.6rem; width: 40%; }
   .counts h2 { flex-direction: column; gap: 0; }
   .counts dt { font-size: 0.65rem; }

@@ -11,6 +11,7 @@ pub type Order =
   | left
   | right
   | recall
+  | crack
   | choose_next
   | unchoose
   | autopilot
@@ -25,6 +26,7 @@ pub const all: List<Command<Order>> = [
   Command { id: :left, label: "Move the tug left", keys: "left" },
   Command { id: :right, label: "Move the tug right", keys: "right" },
   Command { id: :recall, label: "Let go", keys: "x" },
+  Command { id: :crack, label: "Crack the tug's clump, for half a tank", keys: "b" },
   Command { id: :choose_next, label: "Choose the next clump in danger", keys: "n" },
   Command { id: :unchoose, label: "Clear the choice, and tow the nearest", keys: "c" },
   Command { id: :autopilot, label: "Autopilot", keys: "a" },
@@ -45,6 +47,7 @@ pub fn press(event: KeyEvent) {
     :left => game.nudge(vec2(-1, 0))
     :right => game.nudge(vec2(1, 0))
     :recall => game.recall_tug()
+    :crack => game.crack()
     :choose_next => family.choose_next_threat()
     :unchoose => game.choose(none)
     :autopilot => game.toggle_autopilot()

@@ -20,6 +20,7 @@ pub var is_fast = false
 pub var shows_help = false
 
 pub live strain = @world.flight.worst_strain()
+pub live can_crack = not @is_paused and @world.flight.cut_in_reach() is not none
 
 pub live verdict = Verdict.of(
   @world.flight.census,
@@ -135,6 +136,13 @@ pub fn choose(clump: ClumpId?) { @world.flight.choose(clump) }
 pub fn recall_tug() {
   (@has_autopilot, @hold) = (false, none)
   @world.flight.recall_tug()
+}
+
+// A pointer that's still held would send the tug straight back, so its hold ends too.
+pub fn crack() {
+  if not @can_crack { return }
+  (@has_autopilot, @has_ever_steered, @hold) = (false, true, none)
+  @world.flight.crack()
 }
 
 fn send_tug(to: Vec2) {

@@ -23,6 +23,15 @@ pub view Controls() {
       </button>
       <button
         class="small"
+        data-tip="Cut the tug's clump in two, for half a tank"
+        data-tip-keys="B"
+        disabled={not game.can_crack}
+        on.click={game.crack()}
+      >
+        "Crack"
+      </button>
+      <button
+        class="small"
         data-tip="Watch it being done"
         data-tip-keys="A"
         aria-pressed={game.has_autopilot}

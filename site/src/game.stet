@@ -142,7 +142,7 @@ pub fn recall_tug() {
 pub fn crack() {
   if not @can_crack { return }
   (@has_autopilot, @has_ever_steered, @hold) = (false, true, none)
-  @world.flight.crack()
+  @world.crack()
 }
 
 fn send_tug(to: Vec2) {

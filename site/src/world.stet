@@ -30,6 +30,10 @@ pub fn World.step(edit self) {
   @move_camera(step_seconds)
 }
 
+pub fn World.crack(edit self) {
+  if @flight.crack() is some(cut) { @wake.flash_along(cut) }
+}
+
 pub fn World.move_camera(edit self, seconds: F32) {
   @camera.follow(@flight.tracks, @flight.chosen_track()?.bulk, seconds)
 }

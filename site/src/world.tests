@@ -13,3 +13,16 @@ test "a stone that lands on a moon starts no fire on the planet" {
   expect world.flight.census.count(:on_moon) > 0 and not world.wake.sparks.is_empty()
   expect world.land.strikes == 0 and world.herd.survivors() == 12
 }
+
+test "a crack's flash keeps pace with its clump and then goes, and a refused one has none" {
+  var world = World(encounters.all[0])
+  world.flight.send_tug(world.flight.tracks[0].bulk.at - 15)
+  world.crack()
+  expect world.wake.slashes.is_empty()
+  for _ in 0..180 { world.step() }
+  world.crack()
+  for _ in 0..60 { world.step() }
+  expect (world.wake.slashes[0].cut.bulk.at - world.flight.tracks[0].bulk.at).length() < 0.2
+  for _ in 0..60 { world.step() }
+  expect world.wake.slashes.is_empty()
+}

@@ -1,6 +1,6 @@
 // Cracking a clump, as the page shows it.
-import test_tabs { BrowserTab, css, open_blank_tab, open_tab, wait }
-import ../tabs { finish_pass, gauge, hard_pull, open_wide, prompt }
+import test_tabs { BrowserTab, TestColor, css, open_blank_tab, open_tab, wait }
+import ../tabs { finish_pass, gauge, hard_pull, open_wide, prompt, shows, skip }
 
 with test_tabs
 
@@ -32,6 +32,22 @@ test "B burns half a tank, and sends the halves round the planet for two stars" 
   expect finish_pass(tab) == "A miss, in pieces" and tab.texts(css(".stars")) == ["★★☆"]
   expect tab.is_visible("The tug burned 0.6 of 3 tanks.")
   expect tab.texts(css("option"))[0] == "1. A new star ★ ★"
+}
+
+fn is_white(color: TestColor) -> Bool { min(color.r, min(color.g, color.b)) > 235 }
+
+// The asteroid's center is at (225, 270), and the tug is above it.
+test "a flash runs along the cut, and dies away" {
+  set_time_limit(720s)
+  tab = open_wide("1. A new star", "up")
+  skip(tab, 3s)
+  expect not shows(tab, 170, 270, is_white)
+  tab.press("b")
+  wait(200ms)
+  expect [F64(170), 225, 280].all(x => shows(tab, x, 270, is_white))
+  expect not shows(tab, 225, 235, is_white) and not shows(tab, 225, 305, is_white)
+  skip(tab, 1400ms)
+  expect not List.filled_by(20, k => F64(260 + k)).any(y => shows(tab, 235, y, is_white, reach: 0))
 }
 
 fn open_late_start() -> BrowserTab {

@@ -1,11 +1,12 @@
-// Stones burning in the planet's air, and the flashes and sparks where they land.
+// Stones burning in the planet's air, the flashes and sparks where they land, and a crack's flash.
 import shading { Rgb, rgb, smoothstep, sqrt }
 import ../space/sky { planet_radius }
 import ../world { World }
-import ./marks { Marks, Ring, Spot }
+import ./marks { Line, Marks, Ring, Spot }
 
 const ember: Rgb = rgb(1.6, 0.22, 0.03)
 const flame: Rgb = rgb(3, 1.6, 0.5)
+const arc: Rgb = rgb(1.6, 2.4, 3.2)
 
 pub fn add_marks(edit marks: Marks, world: World) {
   for stone in world.flight.stones {
@@ -26,6 +27,13 @@ pub fn add_marks(edit marks: Marks, world: World) {
     (age, light) = (1 - flash.life, flame * (flash.life.powi(3) * share))
     marks.spots.push(Spot { at: flash.at, radius: 4 + age * 7, color: light * 1.5 })
     marks.rings.push(Ring { at: flash.at, radius: sqrt(age) * 8, color: light * share, width: 2 })
+  }
+
+  for slash in world.wake.slashes {
+    (bulk, color) = (slash.cut.bulk, arc * slash.life.powi(2))
+    half = slash.cut.toward.perpendicular() * (bulk.radius + 2)
+    marks.lines.push(Line { from: bulk.at - half, to: bulk.at + half, color, width: 2 })
+    marks.spots.push(Spot { at: bulk.at - half * 1.5, radius: 1.8, color, tail: half * 3 })
   }
 
   for spark in world.wake.sparks {

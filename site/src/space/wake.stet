@@ -1,5 +1,6 @@
-// What lingers for a while after a stone's flight is over. It's only for show.
+// What lingers for a while after a stone's flight is over, or a crack. It's only for show.
 import shading { Vec2, direction, random }
+import ./flight { Cut }
 import ./heap { Stone }
 import ./sky { Body }
 
@@ -11,11 +12,13 @@ const departure_seconds: F32 = 12
 pub data Spark { at: Vec2, velocity: Vec2, lifetime: F32, life: F32 = 1 }
 pub data Flash { at: Vec2, life: F32 = 1 }
 pub data Departure { stone: Stone, life: F32 = 1 }
+pub data Slash { cut: Cut, life: F32 = 1 }
 
 pub data Wake {
   sparks: List<Spark> = [],
   flashes: List<Flash> = [],
   departures: List<Departure> = [],
+  slashes: List<Slash> = [],
 }
 
 pub fn Wake.burst(edit self, stone: Stone, body: Body) {
@@ -30,6 +33,8 @@ pub fn Wake.burst(edit self, stone: Stone, body: Body) {
 
 pub fn Wake.see_off(edit self, stone: Stone) { @departures.push(Departure { stone }) }
 
+pub fn Wake.flash_along(edit self, cut: Cut) { @slashes.push(Slash { cut }) }
+
 pub fn Wake.step(edit self, seconds: F32) {
   for edit spark in @sparks {
     spark.velocity *= 1 - seconds * 0.7
@@ -43,7 +48,13 @@ pub fn Wake.step(edit self, seconds: F32) {
     departure.life -= seconds / departure_seconds
   }
 
+  for edit slash in @slashes {
+    slash.cut.bulk.at += slash.cut.bulk.velocity * seconds
+    slash.life -= seconds / flash_seconds
+  }
+
   @sparks.retain(spark => spark.life > 0)
   @flashes.retain(flash => flash.life > 0)
   @departures.retain(departure => departure.life > 0)
+  @slashes.retain(slash => slash.life > 0)
 }

@@ -268,6 +268,30 @@ pub fn Flight.cut_in_reach(self) -> Cut? {
 
 // Cracks the tug's clump and lets go, or returns none. The census finds the split as it does any.
 pub fn Flight.crack(edit self) -> ignorable Cut? {
+  claim (result is not none) == old @may_crack()
+  claim if result is none { identical(self, old self) }
+
+  // It costs exactly half a tank, and the tug lets go.
+  spec before = old @tug.fuel
+  claim if result is not none {
+    2 * (before.tank - @tug.fuel.tank) == full_tank
+      and 2 * (@tug.fuel.burned - before.burned) == full_tank
+      and @station is none
+  }
+
+  // It changes nothing else but the velocities of that clump's stones. So it's no way round the
+  // wait for a split.
+  claim identical(self, Flight { ..old self, stones: @stones, tug: @tug, station: @station })
+  claim identical(@tug, Tug { ..old @tug, fuel: @tug.fuel }) and @stones.size == old @stones.size
+  claim every i, stone in old @stones {
+    identical(@stones[i], Stone { ..stone, velocity: @stones[i].velocity })
+  }
+
+  claim every i, stone in old @stones {
+    clump = @census.entries[stone.id].clump()
+    identical(@stones[i], stone) or (clump is not none and clump == old @station?.clump)
+  }
+
   cut = try @cut_in_reach()
   members = @stones_in(cut.clump)
 
@@ -282,6 +306,18 @@ pub fn Flight.crack(edit self) -> ignorable Cut? {
   @tug.fuel.burn(crack_cost)
   @recall_tug()
   cut
+}
+
+// The tug has half a tank, is towing a clump and not just under orders, and is within 30 units.
+spec fn Flight.may_crack(self) -> Bool {
+  clump = @station?.clump
+  members = @stones.filter(stone => @census.entries[stone.id].clump() == clump)
+  not @is_over
+    and 2 * @tug.fuel.tank >= full_tank
+    and clump is not none
+    and not @tug.fuel.is_refilling
+    and not members.is_empty()
+    and (@tug.at - Bulk.of(members).at).length() <= 30
 }
 
 // ## Moving on

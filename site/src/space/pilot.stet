@@ -14,6 +14,9 @@ const most_kicks = 40
 
 // Call this before each step. It thinks again twice a second.
 pub fn steer(edit flight: Flight) {
+  // It only gives orders, and never cracks anything.
+  claim identical(flight.stones, old flight.stones) and identical(flight.tug, old flight.tug)
+
   if flight.steps % (steps_a_second / 2) == 0 and flight.can_tow() {
     match choose_station(flight) {
       some(station) => flight.order_tug(station)

@@ -500,3 +500,23 @@ test "a tug that has let go, is on no clump, or whose pass has just ended, can't
   expect late.station is not none
   expect_refusal(late)
 }
+
+test "cracks among landing stones keep the heap's momentum, and lose no stone" (
+  moves: [(i8, i8, u8); 2],
+) {
+  set_time_limit(240s)
+  var flight = Flight(Encounter { ..head_on, from: vec2(-21, 4) })
+  for move in moves {
+    flight.send_tug(vec2(F32(move.0), F32(move.1)) / 4)
+    for _ in 0..move.2 / 3 { flight.step() }
+    if flight.stones.is_empty() { break }
+    before = Bulk.of(flight.stones)
+    flight.crack()
+    after = Bulk.of(flight.stones)
+    expect after.at == before.at and (after.velocity - before.velocity).length() < 0.0001
+  }
+
+  flight.run_for(1)
+  expect flight.stones.size + flight.census.tally().landed + flight.census.tally().escaped == 180
+  expect flight.stones.all(stone => stone.at.is_finite())
+}

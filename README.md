@@ -3,7 +3,7 @@
 An asteroid is heading for a world of dinosaurs. It's only a heap of 180 stones, held together by their own weak gravity. Tow it aside with a small, heavy tug. Pull too hard, or pass too near a moon, and it stretches into a string of clumps, each with a name, a parent and a path of its own.
 
     stet run     # serves it at http://127.0.0.1:8080, for a browser that has WebGPU
-    stet test    # takes about a quarter of an hour, since the page's tests draw in software
+    stet test    # takes about twenty minutes, since the page's tests draw in software
     stet prove
 
 ## Playing
@@ -60,6 +60,8 @@ These are proved of the pass and its figures:
 - Fuel in the tank, in the store and burned always adds up to three tanks, and the tank is never overfull. In a step, it gains only at the dock, and never after the pass is over. A tug that's waiting there gets half a tank a second, while it has room and the store has fuel.
 - Running dry ends a tow. The tug is then bound for its dock, whatever its orders, until its tank is full or the store is empty. A step never gives it an order.
 - The tug takes the player's order unless the pass is over or all the fuel is gone. While a clump is chosen, that order is for the chosen clump and no other. Choosing changes nothing but the choice, and letting go nothing but the order.
+- The tug cracks its clump on request just when it's towing it, is within 30 units of its center, has half a tank, and the pass isn't over. That moves exactly half a tank from the tank to what's burned, and ends the tow. It changes nothing else but the velocities of that clump's stones, so it's no way round the wait for a split. A crack that's refused changes nothing in the flight.
+- The autopilot's orders never push a stone or spend fuel themselves, so it never cracks anything.
 - The prompt says "out of fuel" only when the tank and the store are both empty, and gives the opening line only if the tug hasn't been sent. The tally's figure for the fuel is the nearest tenth.
 - Given the census, the number of survivors and whether the waiver applies, each star is given exactly when "Playing" says, and needs the ones before it.
 - Of the verdicts that the scoreboard is given for a pass, only the last counts, and none costs the stars of an earlier pass.
@@ -72,10 +74,11 @@ The proofs stop at the physics, and at what the views do with those figures. The
 - That each survey renews the forecast of every clump and loose stone, from its own stones, and how near the planet it passes. That a moon's tide reaches to its dashed ring. A forecast needn't come true, and is only tested to in some passes.
 - The physics: a gentle tow keeps the heap whole, a hard pull or a moon tears it, and the tug goes where it's sent. Each encounter is a disaster if it's left alone, the autopilot can win each, and a player who lets go when told can get three stars in each.
 - How much fuel a pull burns, that a tug which is passing through its dock takes none, and where beside its clump an order puts it. That the autopilot refuels, and ignores the choice.
+- Where a clump's center is, where a crack cuts, and that its sides part at 2 units a second about a center that keeps its course. That a pause refuses a crack, and that only one that's allowed takes over from the autopilot.
 - Which clump `N` chooses, and that the picture keeps a chosen clump clear of the panels.
 - Which dinosaurs die, which encounter has the waiver, and which passes and verdicts reach the scoreboard.
 - The keys, the pointer and touch, and the rest of the prompt's advice, including that the all-clear does come. No test can click inside the open list of encounters, so they send the events of that click.
-- What the page shows. Its tests read the panels, including a tally with all four fates and a tree with grandchildren. They look in the picture for the stones, tug, dock, brackets, paths, trails, planet, moon, trees, dinosaurs, fire and bones. They use a software GPU, and the page hasn't been tried on a real one.
+- What the page shows. Its tests read the panels, including a tally with all four fates and a tree with grandchildren. They look in the picture for the stones, tug, dock, brackets, a crack's flash, paths, trails, planet, moon, trees, dinosaurs, fire and bones. They use a software GPU, and the page hasn't been tried on a real one.
 
 ## Where the brief and the tickets were silent
 - The largest part of a split keeps the name, however small it is. Its size includes any other stones that it joins in that same survey. Each other part becomes a new clump if it has four stones or more, and otherwise loose stones, which are in no clump. Four loose stones that gather make a new clump too.
@@ -88,6 +91,8 @@ The proofs stop at the physics, and at what the views do with those figures. The
 - A tug rests at its dock when it's there and bound for nowhere else, so one that flies through takes no fuel.
 - An arrow moves a kept order a little, as it moves a tow. A pointer that's still held when the tank runs dry gives an order too, and so does the autopilot. A kept order's brackets are dim.
 - The picture moves to a chosen clump during a pause too, so that you can stop and aim. It zooms out if that's needed to keep the planet in sight as well. The heading counts as a panel, and the tally doesn't.
+- A crack's 2 units a second is the speed between its sides, and not of each. Until the split is declared they're still one clump, and the path and the prompt go by their common center. A side with fewer than four stones comes away as loose stones, and cracking a clump of one stone burns the fuel and pushes nothing.
+- A crack ends the hold of a pointer that's still down, as "Let go" does. There's none while the help is open, or once the pass is over. One that takes the last of the tank leaves the tug dry.
 - The physics is tuned for play. Moons are very dense, near stones pull on each other harder than points would, and the tug has no pull at its dock and collides with nothing.
 
 ## The code

@@ -3,7 +3,7 @@
 An asteroid is heading for a world of dinosaurs. It's only a heap of 180 stones, held together by their own weak gravity. Tow it aside with a small, heavy tug. Pull too hard, or pass too near a moon, and it stretches into a string of clumps, each with a name, a parent and a path of its own.
 
     stet run     # serves it at http://127.0.0.1:8080, for a browser that has WebGPU
-    stet test    # takes about twenty minutes, since the page's tests draw in software
+    stet test    # takes about a quarter of an hour, since the page's tests draw in software
     stet prove
 
 ## Playing

@@ -40,44 +40,56 @@ The owner has settled these, as well as the margin and the wait under "Playing":
 - Stones that land on a moon while still in the clump cost no star.
 - Escape doesn't wait for the outermost moon, so stones can escape inside its orbit.
 
-These are proved of the census in site/src/rules, which other code can only change through its methods. It learns which stones touch from *surveys*.
-- Stones in flight, landed and escaped always add up to the original asteroid. A stone that has landed or escaped stays that way.
+### What's proved
+A pass moves in *steps*, 60 to a second. At every sixth step, a *survey* finds which stones touch, directly or through others. The *census*, in site/src/rules, records each stone's clump and fate from those surveys.
+
+Stones and clumps:
+- Stones in flight, landed and escaped always add up to the original asteroid. A stone that has landed or escaped stays that way, and just those in flight are moved, each once.
 - No stone is in two clumps.
+- While any stone is in flight, no survey is skipped. So 21 of them span two seconds.
 - A split is never early. Two stones in flight are only in different clumps, or one in a clump and the other loose, if they were apart in each of the last 21 surveys.
 - A split is never late. If the stones fall into two sides that touched in none of those surveys, no clump has stones on both.
+- A clump escapes whole, so escaping is no way round the wait for a split.
 - A new clump has at least four stones. Its parent is an older clump that gave it the most of them, where a loose stone counts for the clump that it was last in. Its time of birth is that survey. Neither ever changes.
-- A survey leaves a stone loose only if its part has fewer than four in flight, and takes it from a clump only if the clump goes on without it. So a named clump can shrink below four.
+- A survey only leaves stones loose in groups of fewer than four, and never a clump's last stones. So a named clump can shrink below four.
 - A clump that loses all its stones to others is recorded as joining the one that got the most. One that's gone never comes back.
 
-These are proved of the pass and its figures:
-- The stones that move are just those that the census has in flight, each once.
-- A clump escapes whole. No stone escapes from one that stays in flight, so escaping is no way round the wait for a split.
-- While any is in flight, there's a survey at every sixth step, so 21 of them span 120 steps.
-- A pass ends just when the rule below says, counting 60 steps to a second. Before 200 seconds, it's never called off while a forecast says that stones will hit or graze.
-- A path that doesn't hit grazes just when its forecast's clearance is under half a unit for a clump, or under nothing for a loose stone.
-- The prompt never gives the all-clear while a forecast hits or grazes, nor within 180 steps of one at which a clump's tracked center was in a moon's tide.
-- If the tug's clump has gone when the forecasts are renewed, the tug is sent to the clump that swallowed it if that's still in flight, and otherwise home. A kept order and the choice pass on, or lapse, in the same way.
-- Fuel in the tank, in the store and burned always adds up to three tanks, and the tank is never overfull. In a step, it gains only at the dock, and never after the pass is over. A tug that's waiting there gets half a tank a second, while it has room and the store has fuel.
-- Running dry ends a tow. The tug is then bound for its dock, whatever its orders, until its tank is full or the store is empty. A step never gives it an order.
-- The tug takes the player's order unless the pass is over or all the fuel is gone. While a clump is chosen, that order is for the chosen clump and no other. Choosing changes nothing but the choice, and letting go nothing but the order.
-- The tug cracks its clump on request just when it's towing it, is within 30 units of its center, has half a tank, and the pass isn't over. That moves exactly half a tank from the tank to what's burned, and ends the tow. It changes nothing else but the velocities of that clump's stones, so it's no way round the wait for a split. A crack that's refused changes nothing in the flight.
-- The autopilot's orders never push a stone or spend fuel themselves, so it never cracks anything.
-- The prompt says "out of fuel" only when the tank and the store are both empty, and gives the opening line only if the tug hasn't been sent. The tally's figure for the fuel is the nearest tenth.
-- Given the census, the number of survivors and whether the waiver applies, each star is given exactly when "Playing" says, and needs the ones before it.
-- Of the verdicts that the scoreboard is given for a pass, only the last counts, and none costs the stars of an earlier pass.
-- The final tally counts each stone once, under its clump and its fate, and adds up to the original asteroid. "Missed the planet" is all that are neither on it nor in flight.
-- The family tree is handed every clump, with the census's parent and second of birth.
+Forecasts and the prompt:
+- A path that doesn't hit grazes just when its forecast leaves a clump less than half a unit to spare, or a loose stone less than none.
+- The prompt never gives the all-clear while a forecast hits or grazes, nor while a clump's center is in a moon's tide, nor for three seconds after.
+- A pass ends just at the times given under "Where the brief and the tickets were silent". Before 200 seconds, it's never called off while a forecast hits or grazes.
+- The prompt says "out of fuel" only when the tank and the store are both empty, and gives its opening line only if the tug hasn't been sent.
 
-The proofs stop at the physics, and at what the views do with those figures. They cover calls that return, and don't rule out a panic. These are only tested:
+**It isn't proved that a forecast comes true,** so stones can still hit after an all-clear. A forecast looks only 90 seconds ahead, and takes a clump as one round body. That includes a cracked clump, until its split is declared.
+
+The tug:
+- Fuel in the tank, in the store and burned always adds up to three tanks, and the tank is never overfull.
+- The tank fills only at the dock, and never after the pass is over. A tug that's waiting there gets half a tank a second, while it has room and the store has fuel.
+- Running dry ends a tow. The tug is then bound for its dock, whatever its orders, until its tank is full or the store is empty. It never gives itself an order.
+- Sending the tug leaves it with an order, unless the pass is over or all the fuel is gone. While a clump is chosen, that order is for the chosen clump and no other.
+- Choosing changes nothing in the pass but the choice, and letting go nothing but the order.
+- If the tug's clump has gone when the forecasts are renewed, the tug is sent to the clump that swallowed it if that's still in flight, and otherwise home. A kept order and the choice pass on, or lapse, in the same way.
+- Apart from a pause, a crack is allowed just when the tug is towing a clump, is within 30 units of its center and has half a tank, and the pass isn't over. One that's refused changes no stone, fuel or order.
+- A crack burns exactly half a tank, and ends the tow. It changes nothing else but the velocities of that clump's stones, so it's no way round the wait for a split.
+- The autopilot's orders never push a stone or spend fuel themselves, so it never cracks anything.
+
+The results:
+- Each star is given exactly when "Playing" says, and needs the ones before it. This takes on trust how many dinosaurs lived, and whether the encounter waives staying whole.
+- If a pass's stars change after it ends, the scoreboard keeps the last that it was given. No pass costs the stars of an earlier one.
+- The final tally counts each stone once, under its clump and its fate, and adds up to the original asteroid. "Missed the planet" is all that are neither on it nor in flight. The fuel that was burned is given to the nearest tenth.
+- The list that the family tree is drawn from has every clump, with its true parent and second of birth.
+
+### What's only tested
+The proofs don't cover the physics, or what the page does with their figures. They cover calls that return, and don't rule out a panic. These are only tested:
 - That 60 steps take a second, and that a survey finds the stones that touch. When a stone lands or escapes, and on what.
 - Which part keeps the name in a split or a merge.
-- That each survey renews the forecast of every clump and loose stone, from its own stones, and how near the planet it passes. That a moon's tide reaches to its dashed ring. A forecast needn't come true, and is only tested to in some passes.
+- That each survey renews the forecast of every clump and loose stone, from its own stones, and how near the planet it passes. That a moon's tide reaches to its dashed ring. That a forecast comes true, in some passes.
 - The physics: a gentle tow keeps the heap whole, a hard pull or a moon tears it, and the tug goes where it's sent. Each encounter is a disaster if it's left alone, the autopilot can win each, and a player who lets go when told can get three stars in each.
-- How much fuel a pull burns, that a tug which is passing through its dock takes none, and where beside its clump an order puts it. That the autopilot refuels, and ignores the choice.
+- How much fuel a pull burns, and that a tug which is passing through its dock takes none. That a press or an arrow replaces the earlier order, picks the nearest clump if none is chosen, and puts the tug at that place. That the autopilot refuels, and ignores the choice.
 - Where a clump's center is, where a crack cuts, and that its sides part at 2 units a second about a center that keeps its course. That a pause refuses a crack, and that only one that's allowed takes over from the autopilot.
 - Which clump `N` chooses, and that the picture keeps a chosen clump clear of the panels.
 - Which dinosaurs die, which encounter has the waiver, and which passes and verdicts reach the scoreboard.
-- The keys, the pointer and touch, and the rest of the prompt's advice, including that the all-clear does come. No test can click inside the open list of encounters, so they send the events of that click.
+- The keys, the pointer and touch, and the rest of the prompt's advice, including that the all-clear waits while a path meets a tide, and that it does come. No test can click inside the open list of encounters, so they send the events of that click.
 - What the page shows. Its tests read the panels, including a tally with all four fates and a tree with grandchildren. They look in the picture for the stones, tug, dock, brackets, a crack's flash, paths, trails, planet, moon, trees, dinosaurs, fire and bones. They use a software GPU, and the page hasn't been tried on a real one.
 
 ## Where the brief and the tickets were silent

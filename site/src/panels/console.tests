@@ -161,6 +161,52 @@ test "a crack lets go even while the pointer is held down" {
   expect gauge(tab, "fuel") < 0.5 and tab.is_disabled("Let go")
 }
 
+const settling = "The pieces are still settling. Watch their paths."
+
+test "a crack that puts half of a safe heap on course is never called clear" {
+  set_time_limit(720s)
+  tab = open_wide("6. Three sisters", "up")
+  wait(11s)
+  tab.press("b")
+  var heard: List<Text> = [prompt(tab)]
+  for _ in 0..30 {
+    wait(100ms)
+    heard.push(prompt(tab))
+  }
+
+  expect heard[5] == settling and heard[15] == settling
+  expect heard[30] == "96 stones are in danger of hitting."
+  expect not heard.any(words => words.starts_with("Nothing is on course"))
+}
+
+test "a refused crack doesn't hold back the all-clear" {
+  set_time_limit(720s)
+  tab = open_wide("6. Three sisters", "up")
+  wait(11s)
+  for key in ["x", "b"] { tab.press(key) }
+  wait(500ms)
+  expect prompt(tab) == "Nothing is on course."
+}
+
+test "the all-clear comes three of the pass's seconds after a crack, and a warning doesn't wait" {
+  set_time_limit(720s)
+  tab = open_wide("1. A new star", "up")
+  wait(5s)
+  tab.press("b")
+  wait(1s)
+  expect prompt(tab) == "180 stones are in danger of hitting."
+  wait(1700ms)
+  expect prompt(tab) == settling
+  tab.press("p")
+  wait(5s)
+  expect prompt(tab) == settling
+  tab.press("p")
+  wait(800ms)
+  expect prompt(tab) == "Nothing is on course."
+  _ = finish_pass(tab)
+  expect tab.is_visible("180 of 180 stones missed the planet, and 12 of 12 dinosaurs lived.")
+}
+
 test "a tap on Crack works on a phone" {
   set_time_limit(720s)
   tab = open_blank_tab()

@@ -6,13 +6,15 @@ import ../space/flight { Flight }
 
 fn prompt_for(flight: Flight, has_autopilot: Bool) -> Text {
   // There's no all-clear while a clump's path is short of half a unit, nor for three seconds after
-  // one was in a moon's ring.
+  // one was in a moon's ring or was cracked.
   claim if result == "Nothing is on course."
       or result == "Nothing is on course now. You can let go." {
     every track in flight.tracks {
       track.forecast.outlook is not :hits | :grazes
         and not (track.clump is not none and track.forecast.clearance < 0.5)
-    } and not (flight.last_in_tide is some(step) and flight.steps - step <= 3 * 60)
+    }
+      and not (flight.last_in_tide is some(step) and flight.steps - step <= 3 * 60)
+      and not (flight.last_crack is some(crack) and flight.steps - crack <= 3 * 60)
   }
 
   // The opening prompt never returns, and the tug is only out of fuel when the store is too.

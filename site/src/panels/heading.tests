@@ -78,6 +78,27 @@ test "the all-clear waits just until every clump has been out of the rings for t
   }
 }
 
+test "wherever a clump is cracked, the all-clear waits just three seconds, as after a ring" {
+  set_time_limit(240s)
+  var flight = Flight(encounters.all[each(0..encounters.all.size)])
+  offset = each(vec2(0, -19), vec2(0, 19))
+  var was_shaken = List<Bool>(), cracks = 0
+  while flight.time() < 35 and not flight.is_over {
+    flight.step()
+
+    // The player tows, and tries a crack every five seconds. Those short of fuel are refused.
+    if flight.steps % 300 == 1 { flight.send_tug(flight.tracks[0].bulk.at + offset) }
+    has_cracked = flight.steps % 300 == 0 and flight.crack() is not none
+    cracks += Int(has_cracked)
+    was_shaken.push(has_cracked or has_clump_in_ring(flight))
+    prompt = prompt_for(flight, false)
+    if prompt != settling and not all_clears.has(prompt) { continue }
+    expect (prompt == settling) == was_shaken[max(was_shaken.size - 181, 0)..].has(true)
+  }
+
+  expect cracks > 0
+}
+
 // The stars for a tow from one side, which lets go as soon as the prompt says that it can.
 fn stars_when_told(number: Int, height: F32) -> Int {
   encounter = encounters.all[number]

@@ -53,7 +53,8 @@ pub type Event = landed(stone: Stone, body: Body) | escaped(stone: Stone)
 // `stones` has only those in flight. With no station, the tug goes back to its dock. One that ran
 // dry does so too, and a station is then an order for when it may leave.
 // `chosen` is the clump that the player wants to tow, whichever is nearest.
-// `last_in_tide` is the latest step at which a clump's center was inside a moon's ring.
+// `last_in_tide` is the latest step at which a clump's center was inside a moon's ring, and
+// `last_crack` is the latest at which a clump was cracked.
 pub type Flight {
   pub readonly moons: List<Moon>,
   pub readonly stones: List<Stone>,
@@ -66,6 +67,7 @@ pub type Flight {
   pub readonly steps: Size = 0,
   pub readonly is_over: Bool = false,
   pub readonly last_in_tide: Size? = none,
+  pub readonly last_crack: Size? = none,
 }
   // The stones that move are just those that the census has in flight, and each is there once.
   claim lists_flying(@stones, @census)
@@ -88,7 +90,7 @@ spec fn lists_flying(stones: [Stone], census: Census) -> Bool {
 pub fn Flight.new(encounter: Encounter) -> Flight {
   claim result.last_in_tide == if result.has_clump_in_ring() { some(result.steps) } else { none }
   claim result.tug.fuel.tank == full_tank and result.tug.fuel.store == 2 * full_tank
-  claim result.chosen is none and result.station is none
+  claim result.chosen is none and result.station is none and result.last_crack is none
 
   stones = encounter.asteroid()
   var flight = Flight { moons: encounter.moons, stones, census: Census(stones.size), tracks: [] }
@@ -279,9 +281,19 @@ pub fn Flight.crack(edit self) -> ignorable Cut? {
       and @station is none
   }
 
+  // Each crack starts the wait for the pieces to settle afresh.
+  claim if result is not none { @last_crack == some(@steps) }
+
   // It changes nothing else but the velocities of that clump's stones. So it's no way round the
   // wait for a split.
-  claim identical(self, Flight { ..old self, stones: @stones, tug: @tug, station: @station })
+  claim identical(self, Flight {
+    ..old self,
+    stones: @stones,
+    tug: @tug,
+    station: @station,
+    last_crack: @last_crack,
+  })
+
   claim identical(@tug, Tug { ..old @tug, fuel: @tug.fuel }) and @stones.size == old @stones.size
   claim every i, stone in old @stones {
     identical(@stones[i], Stone { ..stone, velocity: @stones[i].velocity })
@@ -305,6 +317,7 @@ pub fn Flight.crack(edit self) -> ignorable Cut? {
 
   @tug.fuel.burn(crack_cost)
   @recall_tug()
+  @last_crack = @steps
   cut
 }
 
@@ -345,6 +358,9 @@ pub fn Flight.step(edit self) -> ignorable List<Event> {
 
   // No step with a clump in a ring goes unnoted, and none is forgotten before the next.
   claim @last_in_tide == if @has_clump_in_ring() { some(@steps) } else { old @last_in_tide }
+
+  // Nor is a crack forgotten.
+  claim @last_crack == old @last_crack
 
   // The tank gains only at the dock, and never after the pass is over.
   spec before = old @tug.fuel

@@ -461,6 +461,19 @@ test "the piece is named after the usual wait, and can be chosen, towed and crac
   expect flight.clump_count() == 3 and flight.census.clumps[2].parent == 1 and flight.chosen == 1
 }
 
+test "a second crack starts the wait for the pieces to settle afresh" {
+  var flight = ready_to_crack()
+  flight.crack()
+  flight.run_for(2)
+  flight.tug = Tug {}
+  flight.put_tug(0, vec2(0, -18))
+  expect flight.crack() is not none
+  flight.run_for(3)
+  expect flight.is_settling()
+  flight.step()
+  expect not flight.is_settling()
+}
+
 test "a crack reaches 30 units, and no farther" {
   var flight = Flight(head_on)
   flight.put_tug(0, vec2(18.01, 24.01))

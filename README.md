@@ -9,7 +9,7 @@ An asteroid is heading for a world of dinosaurs. It's only a heap of 180 stones,
 ## Playing
 - **Press or drag** to place the tug, or use the arrow keys. It keeps pace with the nearest clump, or the one that you've chosen, until you **let go** or its tank runs dry. Yellow brackets mark that clump. It doesn't follow loose stones. Stones turn red when they're being pulled off.
 - Each **path** shows where a clump would go if you let go now. Red hits, orange grazes, green misses, and violet ends on a moon or stays in orbit. A clump's path grazes if it doesn't hit, but clears the planet by less than half a unit, which is a thirtieth of the planet's radius. Exactly half a unit is enough, and a loose stone needs no margin. A path treats a clump as one round body, and leaves out the pull of the other clumps, so a narrow miss can still drop stones, and dozens if a tide stretches it.
-- The prompt gives no **all-clear** while a clump's path meets a moon's tide. Nor does it while any clump's center is inside a moon's dashed ring, or for three seconds after the last was, and it then says that the pieces are still settling. Those are the pass's seconds, so a pause stops them and fast forward hurries them.
+- The prompt gives no **all-clear** while a clump's path meets a moon's tide. Nor does it while any clump's center is inside a moon's dashed ring, or for three seconds after the last was, or after a crack, and it then says that the pieces are still settling. Those are the pass's seconds, so a pause stops them and fast forward hurries them.
 - At the end, the page **tallies** what missed. You get one star if any dinosaur lives, two if no stone hits the planet, and three if the asteroid also ends in one piece. That last is waived in the encounter that begins inside a moon's tide. Stars last until the page is reloaded.
 - There are **six encounters**. If you only watch, the first asteroid hits, and then an **autopilot** flies them all in turn.
 - `?` lists the **keys**. They all work at once after a click or a tap on the list of encounters or the family tree. Those two only keep the keys if you reach them by the keyboard, or while the list is open.
@@ -30,6 +30,7 @@ An asteroid is heading for a world of dinosaurs. It's only a heap of 180 stones,
 ### Cracking a clump
 - `B` or **Crack** cuts the tug's clump through its center, square to the line from there to the tug, with a flash along the cut. The two sides move apart along that line at 2 units a second, on top of the motion that they had. The lighter side takes more of that, so their common center stays on its course.
 - The piece that comes away is named as in any split, once it has stayed apart for two seconds. It then has its own path and a row under its parent, and can be chosen and towed.
+- Each crack starts the three seconds' wait for the **all-clear** afresh, and one that's refused starts none. Warnings don't wait.
 - A crack burns **half a tank**, and the tug then lets go. It can be done again in the same pass, and the stars are given as ever.
 - The tug must be **within 30 units** of its clump's center, with at least half a tank, and the pass mustn't be paused. A kept order isn't enough. Otherwise the button is disabled, and `B` changes nothing.
 - The autopilot never cracks anything. If you crack while it has the tug, you take over.
@@ -57,6 +58,7 @@ Stones and clumps:
 Forecasts and the prompt:
 - A path that doesn't hit grazes just when its forecast leaves a clump less than half a unit to spare, or a loose stone less than none.
 - The prompt never gives the all-clear while a forecast hits or grazes, nor while a clump's center is in a moon's tide, nor for three seconds after.
+- Nor does it within three seconds after a crack. A refused crack starts no wait, and a new pass has none left over.
 - A pass ends just at the times given under "Where the brief and the tickets were silent". Before 200 seconds, it's never called off while a forecast hits or grazes.
 - The prompt says "out of fuel" only when the tank and the store are both empty, and gives its opening line only if the tug hasn't been sent.
 
@@ -70,7 +72,7 @@ The tug:
 - Choosing changes nothing in the pass but the choice, and letting go nothing but the order.
 - If the tug's clump has gone when the forecasts are renewed, the tug is sent to the clump that swallowed it if that's still in flight, and otherwise home. A kept order and the choice pass on, or lapse, in the same way.
 - Apart from a pause, a crack is allowed just when the tug is towing a clump, is within 30 units of its center and has half a tank, and the pass isn't over. One that's refused changes no stone, fuel or order.
-- A crack burns exactly half a tank, and ends the tow. It changes nothing else but the velocities of that clump's stones, so it's no way round the wait for a split.
+- A crack burns exactly half a tank, ends the tow, and starts the wait for the all-clear. It changes nothing else but the velocities of that clump's stones, so it's no way round the wait for a split.
 - The autopilot's orders never push a stone or spend fuel themselves, so it never cracks anything.
 
 The results:
@@ -103,7 +105,7 @@ The proofs don't cover the physics, or what the page does with their figures. Th
 - A tug rests at its dock when it's there and bound for nowhere else, so one that flies through takes no fuel.
 - An arrow moves a kept order a little, as it moves a tow. A pointer that's still held when the tank runs dry gives an order too, and so does the autopilot. A kept order's brackets are dim.
 - The picture moves to a chosen clump during a pause too, so that you can stop and aim. It zooms out if that's needed to keep the planet in sight as well. The heading counts as a panel, and the tally doesn't.
-- A crack's 2 units a second is the speed between its sides, and not of each. Until the split is declared they're still one clump, and the path and the prompt go by their common center. A side with fewer than four stones comes away as loose stones, and cracking a clump of one stone burns the fuel and pushes nothing.
+- A crack's 2 units a second is the speed between its sides, and not of each. Until the split is declared they're still one clump, and the path and the prompt's warnings go by their common center. A side with fewer than four stones comes away as loose stones, and cracking a clump of one stone burns the fuel and pushes nothing.
 - A crack ends the hold of a pointer that's still down, as "Let go" does. There's none while the help is open, or once the pass is over. One that takes the last of the tank leaves the tug dry.
 - The physics is tuned for play. Moons are very dense, near stones pull on each other harder than points would, and the tug has no pull at its dock and collides with nothing.
 

@@ -24,7 +24,8 @@ table most_seconds(stones_in_flight: Int, is_threatened: Bool) -> Int {
 // This was found by towing the asteroid from various distances.
 const breaking_tide: F32 = 0.075
 
-// A heap that a tide has stretched goes on shifting for about this long, and so does its forecast.
+// A heap that a tide has stretched, or that's been cracked, goes on shifting for about this long,
+// and so does its forecast.
 const seconds_to_settle = 3
 
 // The dock gives half a tank a second.
@@ -108,9 +109,11 @@ pub fn Flight.threat(self) -> Int {
   @tracks.sum(track => if track.forecast.outlook.is_threat() { Int(track.stone_count) } else { 0 })
 }
 
-// Whether a clump is inside a moon's ring, or was too lately for its forecast to be trusted.
-pub fn Flight.is_settling(self) -> Bool {
-  @last_in_tide is some(step) and @steps - step <= seconds_to_settle * steps_a_second
+// Whether a clump was in a moon's ring, or was cracked, too lately for its forecast to be trusted.
+pub fn Flight.is_settling(self) -> Bool { @is_recent(@last_in_tide) or @is_recent(@last_crack) }
+
+fn Flight.is_recent(self, upset: Size?) -> Bool {
+  upset is some(step) and @steps - step <= seconds_to_settle * steps_a_second
 }
 
 fn Flight.note_tide(edit self) {

@@ -1,7 +1,7 @@
 // Choosing a clump, as the page shows it.
 import page { Rect }
 import test_tabs { BrowserTab, css, wait }
-import ../tabs { gauge, hard_pull, is_yellow, open_wide, prompt, shows, skip }
+import ../tabs { finish_pass, gauge, hard_pull, is_yellow, open_wide, prompt, shows, skip }
 
 with test_tabs
 
@@ -156,4 +156,20 @@ test "in a pause, the picture only moves for a chosen clump" {
   tab.click(css(".story b", text: "Flint"))
   wait(3s)
   expect is_in_the_clear(tab, "Flint")
+}
+
+// Each row's name, and its forecast or what became of it.
+fn endings(tab: BrowserTab) -> List<Text> {
+  tab.texts(css(".story :is(b, .news)")).chunks(2).map(cells => cells.join(" "))
+}
+
+test "a clump that crashed, and whose last stones joined another, is said to have partly landed" {
+  set_time_limit(720s)
+  tab = open_wide("4. Short notice", "")
+  wait(20s)
+  for key in "left{" right".repeat(6)}".words() { tab.press(key) }
+  _ = finish_pass(tab)
+  expect tab.texts(css(".tally tbody tr > *"))[..5] == ["Chicxulub", "0", "50", "117", "0"]
+  expect endings(tab)
+    == ["Chicxulub partly landed, joined Flint", "Flint escaped", "Jasper escaped"]
 }

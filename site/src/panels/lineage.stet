@@ -1,6 +1,7 @@
 // Each clump's story, in words.
 import extra/viewers/trees
 import ../rules/census { ClumpId }
+import ../rules/reckoning
 import ../rules/watch { surveys_a_second }
 import ../space/flight { Flight }
 import ../space/forecast { Forecast }
@@ -34,6 +35,14 @@ pub fn stories(flight: Flight) -> List<Story> {
   // There are ten surveys to a second, and the time is rounded down.
   claim every id, story in result {
     0 <= flight.census.clumps[id].born - story.born_second * 10 < 10
+  }
+
+  // A gone clump is said to have landed just when the tally has a landed stone under its name.
+  claim every id, story in result {
+    if story.flying == 0 {
+      (story.news == "landed" or story.news.starts_with("partly landed"))
+        == reckoning.rows(flight.census).any(row => row.clump == id and row.moon + row.planet > 0)
+    }
   }
 
   List.filled_by(flight.census.clumps.size, id => {

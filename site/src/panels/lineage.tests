@@ -16,6 +16,26 @@ test "a clump that's gone is remembered by how it ended" {
   expect news_after(19) == "escaped"
 }
 
+test "at every step, a gone clump's row says that it landed just if the tally does" {
+  set_time_limit(240s)
+  var flight = Flight(encounters.all[each(0..encounters.all.size)])
+  for _ in 0..20 * 60 { flight.step() }
+  flight.send_tug(flight.tracks[0].bulk.at + each(vec2(-11, 0), vec2(0, 11)))
+  while not flight.is_over {
+    flight.step()
+    rows = reckoning.rows(flight.census)
+    for story in stories(flight) {
+      if story.flying > 0 { continue }
+      has_landed = rows.any(row => row.clump == story.id and row.moon + row.planet > 0)
+      expect (story.news, story.news.contains("landed")) == (story.news, has_landed)
+      if flight.census.clumps[story.id].joined is some(heir) {
+        expect story.news
+          == "{if has_landed { "partly landed, " } else { "" }}joined {name_of(heir)}"
+      }
+    }
+  }
+}
+
 test "a new clump's story gives the second that it appeared in, and the clump that it left" {
   var flight = Flight(encounters.all[4])
   flight.send_tug(flight.tracks[0].bulk.at - vec2(0, 24))

@@ -20,6 +20,10 @@ pub fn rows(census: Census) -> List<Row> {
 
   // No stone is left out, and none is counted twice.
   claim result.sum(row => row.total()) == census.original
+  claim every entry in census.entries {
+    result.any(row => row.clump == (if entry.is_loose { none } else { some(entry.family) }))
+  }
+
   claim every later in 0..result.size {
     every earlier in 0..later { result[earlier].clump != result[later].clump }
   }

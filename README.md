@@ -80,6 +80,7 @@ The results:
 - If a pass's stars change after it ends, the scoreboard keeps the last that it was given. No pass costs the stars of an earlier one.
 - The final tally counts each stone once, under its clump and its fate, and adds up to the original asteroid. "Missed the planet" is all that are neither on it nor in flight. The fuel that was burned is given to the nearest tenth.
 - The list that the family tree is drawn from has every clump, with its true parent and second of birth.
+- In that list, a gone clump is said to have landed, wholly or partly, just when the tally counts a stone on the planet or a moon under its name. The rest of its words are only tested.
 
 ### What's only tested
 The proofs don't cover the physics, or what the page does with their figures. They cover calls that return, and don't rule out a panic. These are only tested:
@@ -96,7 +97,7 @@ The proofs don't cover the physics, or what the page does with their figures. Th
 
 ## Where the brief and the tickets were silent
 - The largest part of a split keeps the name, however small it is. Its size includes any other stones that it joins in that same survey. Each other part becomes a new clump if it has four stones or more, and otherwise loose stones, which are in no clump. Four loose stones that gather make a new clump too.
-- Clumps that touch merge at once, under the name of the largest.
+- Clumps that touch merge at once, under the name of the largest. A swallowed clump's row says "joined Flint", or "partly landed, joined Flint" if the tally counts a landed stone under its own name.
 - The asteroid ends in one piece if every stone is in the same clump, or was when it landed or escaped. Pieces that fall back together count, under any name.
 - The best stars for an encounter are kept only from passes in which you used the tug, and the autopilot had no turn.
 - A stone on a moon counts as landed, and as having missed the planet.

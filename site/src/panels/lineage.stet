@@ -40,23 +40,27 @@ pub fn stories(flight: Flight) -> List<Story> {
   // A gone clump is said to have landed just when the tally has a landed stone under its name.
   claim every id, story in result {
     if story.flying == 0 {
-      (story.news == "landed" or story.news.starts_with("partly landed"))
-        == reckoning.rows(flight.census).any(row => row.clump == id and row.moon + row.planet > 0)
+      says_landed(story.news) == reckoning.counts_a_landing(flight.census, id)
     }
   }
 
   List.filled_by(flight.census.clumps.size, id => {
-    (clump, forecast) = (flight.census.clumps[id], flight.track_of(id)?.forecast)
+    (clump, flying) = (flight.census.clumps[id], flight.census.members(id).size)
+
+    // A track lasts until the next survey, even if its stones have all landed.
+    forecast = if flying == 0 { none } else { flight.track_of(id)?.forecast }
     Story {
       id,
       parent: clump.parent,
       born_second: clump.born / surveys_a_second,
-      flying: flight.census.members(id).size,
+      flying,
       news: forecast.map(describe) else ending_of(flight, id),
       is_threat: forecast is some(ahead) and ahead.outlook.is_threat(),
     }
   })
 }
+
+spec fn says_landed(news: Str) -> Bool { news == "landed" or news.starts_with("partly landed") }
 
 // The rows of the family tree, each under its parent.
 pub fn outline(stories: [Story]) -> trees.Tree {
@@ -89,14 +93,18 @@ fn describe(forecast: Forecast) -> Text {
 }
 
 fn ending_of(flight: Flight, id: ClumpId) -> Text {
-  if flight.census.clumps[id].joined is some(other) { return "joined {name_of(other)}" }
+  claim says_landed(result) == reckoning.counts_a_landing(flight.census, id)
+
+  proof reckoning.landings_are_counted(flight.census, id)
   last_stones = flight.census.entries.filter(entry => entry.family == id and not entry.is_loose)
-  escaped = last_stones.count(entry => entry.fate == :escaped)
-  if escaped == 0 {
-    "landed"
-  } else if escaped == last_stones.size {
+  has_landed = last_stones.any(entry => entry.fate is :on_planet | :on_moon)
+  if flight.census.clumps[id].joined is some(other) {
+    if has_landed { "partly landed, joined {name_of(other)}" } else { "joined {name_of(other)}" }
+  } else if not has_landed {
     "escaped"
-  } else {
+  } else if last_stones.any(entry => entry.fate == :escaped) {
     "partly landed"
+  } else {
+    "landed"
   }
 }

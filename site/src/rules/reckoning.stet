@@ -49,6 +49,19 @@ pub fn rows(census: Census) -> List<Row> {
   all.filter(row => row.total() > 0)
 }
 
+pub spec fn counts_a_landing(census: Census, clump: ClumpId) -> Bool {
+  rows(census).any(row => row.clump == clump and row.moon + row.planet > 0)
+}
+
+pub proof fn landings_are_counted(census: Census, clump: ClumpId) {
+  claim counts_a_landing(census, clump) == any entry in census.entries {
+    entry.family == clump and not entry.is_loose and entry.fate is :on_planet | :on_moon
+  }
+
+  prove counts_a_landing(census, clump)
+    == (share(census.entries, clump, :on_moon) + share(census.entries, clump, :on_planet) > 0)
+}
+
 spec fn Row.is_true_of(self, entries: [Entry]) -> Bool {
   @escaped == share(entries, @clump, :escaped)
     and @moon == share(entries, @clump, :on_moon)

@@ -1,20 +1,40 @@
 // Steps and questions that the page's tests share.
-import test_tabs { BrowserTab, TestColor, css, open_blank_tab, wait }
+import test_tabs { BoundingBox, BrowserTab, TestColor, css, open_blank_tab, wait }
 
-// Begins an encounter in a window of 1280 by 720, and presses these keys before its first step.
-pub fn open_wide(encounter: Str, keys: Str) -> BrowserTab {
+// The page runs in this window, but doesn't draw its picture.
+pub fn open_window(width: Int, height: Int, has_touch: Bool = false) -> BrowserTab {
   tab = open_blank_tab()
   tab.add_gpu()
+  if has_touch { tab.add_touch_screen() }
   tab.set_gpu_drawing(false)
-  tab.resize(1280, 720)
+  tab.resize(width, height)
   tab.set_frame_rate(10)
   tab.visit("/")
   wait(200ms)
+  tab
+}
+
+// Begins an encounter, and presses these keys before its first step.
+pub fn begin_pass(tab: BrowserTab, encounter: Str, keys: Str) {
   tab.type("Encounter", encounter)
   tab.focus("Pause")
-  tab.press("r")
-  for key in keys.words() { tab.press(key) }
+  press_keys(tab, "r {keys}")
+}
+
+pub fn open_wide(encounter: Str, keys: Str) -> BrowserTab {
+  tab = open_window(1280, 720)
+  begin_pass(tab, encounter, keys)
   tab
+}
+
+pub fn press_keys(tab: BrowserTab, keys: Str) {
+  for key in keys.words() { tab.press(key) }
+}
+
+// Rounding can put a box a fraction of a pixel over.
+pub fn is_inside(inner: BoundingBox, outer: BoundingBox) -> Bool {
+  outer.x - 0.5 <= inner.x <= outer.x + outer.width - inner.width + 0.5
+    and outer.y - 0.5 <= inner.y <= outer.y + outer.height - inner.height + 0.5
 }
 
 // The tank is dry at about 13.9 seconds, and the tug is home at about 15.5.

@@ -1,6 +1,6 @@
 // Cracking a clump, as the page shows it.
-import test_tabs { BrowserTab, TestColor, css, open_blank_tab, open_tab, wait }
-import ../tabs { finish_pass, gauge, hard_pull, open_wide, prompt, shows, skip }
+import test_tabs { BrowserTab, TestColor, css, open_tab, wait }
+import ../tabs { finish_pass, gauge, hard_pull, open_wide, open_window, prompt, shows, skip }
 
 with test_tabs
 
@@ -209,14 +209,7 @@ test "the all-clear comes three of the pass's seconds after a crack, and a warni
 
 test "a tap on Crack works on a phone" {
   set_time_limit(720s)
-  tab = open_blank_tab()
-  tab.add_gpu()
-  tab.add_touch_screen()
-  tab.set_gpu_drawing(false)
-  tab.resize(390, 800)
-  tab.set_frame_rate(10)
-  tab.visit("/")
-  wait(200ms)
+  tab = open_window(390, 800, has_touch: true)
 
   // In a tall window, Left is the side that Up is in a wide one.
   for key in ["r", "left"] { tab.press(key) }

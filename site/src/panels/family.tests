@@ -1,7 +1,7 @@
 // Choosing a clump, as the page shows it.
 import page { Rect }
 import test_tabs { BrowserTab, css, wait }
-import ../tabs { finish_pass, gauge, hard_pull, is_yellow, open_wide, prompt, shows, skip }
+import ../tabs { finish_pass, gauge, hard_pull, is_yellow, open_wide, press_keys, prompt, shows, skip }
 
 with test_tabs
 
@@ -167,7 +167,7 @@ test "a clump that crashed, and whose last stones joined another, is said to hav
   set_time_limit(720s)
   tab = open_wide("4. Short notice", "")
   wait(20s)
-  for key in "left{" right".repeat(6)}".words() { tab.press(key) }
+  press_keys(tab, "left{" right".repeat(6)}")
   _ = finish_pass(tab)
   expect tab.texts(css(".tally tbody tr > *"))[..5] == ["Chicxulub", "0", "50", "117", "0"]
   expect endings(tab)

@@ -1,0 +1,63 @@
+// How the tally and the help open.
+import test_tabs { BrowserTab, css, wait }
+import ../tabs { begin_pass, finish_pass, hard_pull, is_inside, open_wide, open_window, press_keys }
+
+with test_tabs
+
+fn is_in_sight(tab: BrowserTab, target: Str) -> Bool {
+  is_inside(tab.bounding_box(target), tab.bounding_box(css("dialog")))
+}
+
+fn shows_top(tab: BrowserTab) -> Bool {
+  is_in_sight(tab, css("dialog h2")) and is_in_sight(tab, css("dialog p:first-of-type"))
+}
+
+fn scroll_to_bottom(tab: BrowserTab) {
+  tab.scroll_by(css("dialog"), 0, 2000)
+  wait(500ms)
+}
+
+test "on a phone's side, the help opens at its instructions each time, and Enter closes it" {
+  set_time_limit(720s)
+  tab = open_window(844, 390, has_touch: true)
+  for _ in 0..2 {
+    tab.tap("Help")
+    expect tab.texts(css("dialog h2")) == ["How to play"] and shows_top(tab)
+    scroll_to_bottom(tab)
+    expect is_in_sight(tab, "Close") and not shows_top(tab)
+    tab.press("enter")
+    expect tab.count(css("dialog")) == 0
+  }
+}
+
+test "on a phone's side, the tally opens at its verdict, and Enter begins the next asteroid" {
+  set_time_limit(720s)
+  tab = open_window(844, 390, has_touch: true)
+  begin_pass(tab, "1. A new star", hard_pull)
+  expect finish_pass(tab) == "Singed, but still here"
+  expect tab.has_text(css(".tally p:first-of-type"), "113 of 180 stones missed the planet")
+  expect shows_top(tab) and is_in_sight(tab, css(".stars"))
+  tab.press("enter")
+  expect tab.value("Encounter") == "1"
+}
+
+test "a tally of 16 rows opens at its verdict, and scrolls to the rest" {
+  set_time_limit(720s)
+  tab = open_wide("3. Spinning top", "")
+  wait(4s)
+  press_keys(tab, "left{" right".repeat(8)}")
+  wait(11s)
+  press_keys(tab, "x down up up up up")
+  wait(8s)
+  tab.press("b")
+  wait(8s)
+  press_keys(tab, "x right{" left".repeat(8)}")
+  _ = finish_pass(tab)
+  expect tab.count(css(".tally tbody tr")) == 16
+  expect shows_top(tab) and is_in_sight(tab, css(".stars"))
+  scroll_to_bottom(tab)
+  expect is_in_sight(tab, "Next asteroid") and is_in_sight(tab, css("td, th", text: "Loose"))
+
+  // This clump merged with none of its stones landed.
+  expect tab.texts(css(".story", showing: "Topaz"))[0].ends_with(" sjoined Slate")
+}

@@ -61,3 +61,31 @@ test "a tally of 16 rows opens at its verdict, and scrolls to the rest" {
   // This clump merged with none of its stones landed.
   expect tab.texts(css(".story", showing: "Topaz"))[0].ends_with(" sjoined Slate")
 }
+
+// Scrolling up moves nothing, and the last button can be scrolled to.
+fn expect_opened_at_top(tab: BrowserTab, last_button: Str) {
+  title = tab.bounding_box(css("dialog h2"))
+  expect is_in_sight(tab, css("dialog h2")) and tab.is_focused(last_button)
+  tab.scroll_by(css("dialog"), 0, -2000)
+  wait(500ms)
+  expect tab.bounding_box(css("dialog h2")) == title
+  scroll_to_bottom(tab)
+  expect is_in_sight(tab, last_button)
+}
+
+test "in any window, each dialog opens at its top, however the last one was left" {
+  set_time_limit(720s)
+  tab = open_window(1280, 720, has_touch: each(false, true))
+  for (width, height) in [(320, 240), (375, 667), (640, 280), (1280, 140)] {
+    tab.resize(width, height)
+    begin_pass(tab, "4. Short notice", "?")
+    wait(500ms)
+    expect_opened_at_top(tab, "Close")
+    tab.press("enter")
+    _ = finish_pass(tab)
+    wait(500ms)
+    expect_opened_at_top(tab, "Next asteroid")
+    tab.press("enter")
+    expect tab.value("Encounter") == "4"
+  }
+}

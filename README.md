@@ -11,6 +11,7 @@ An asteroid is heading for a world of dinosaurs. It's only a heap of 180 stones,
 - Each **path** shows where a clump would go if you let go now. Red hits, orange grazes, green misses, and violet ends on a moon or stays in orbit. A clump's path grazes if it doesn't hit, but clears the planet by less than half a unit, which is a thirtieth of the planet's radius. Exactly half a unit is enough, and a loose stone needs no margin. A path treats a clump as one round body, and leaves out the pull of the other clumps, so a narrow miss can still drop stones, and dozens if a tide stretches it.
 - The prompt gives no **all-clear** while a clump's path meets a moon's tide. Nor does it while any clump's center is inside a moon's dashed ring, or for three seconds after the last was, or after a crack, and it then says that the pieces are still settling. Those are the pass's seconds, so a pause stops them and fast forward hurries them.
 - At the end, the page **tallies** what missed. You get one star if any dinosaur lives, two if no stone hits the planet, and three if the asteroid also ends in one piece. That last is waived in the encounter that begins inside a moon's tide. Stars last until the page is reloaded.
+- The tally and the help each **open at their top**, and scroll if the window is short. Enter begins the next asteroid from the tally, and closes the help.
 - There are **six encounters**. If you only watch, the first asteroid hits, and then an **autopilot** flies them all in turn.
 - `?` lists the **keys**. They all work at once after a click or a tap on the list of encounters or the family tree. Those two only keep the keys if you reach them by the keyboard, or while the list is open.
 

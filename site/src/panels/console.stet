@@ -1,12 +1,12 @@
 // The buttons, and the help that one of them opens.
 import icons { Icon }
-import widgets/dialog { Dialog }
 import widgets/shortcuts
 import widgets/tooltips { Tooltips }
 import ../commands
 import ../game
 import ../rules/watch { seconds_to_split }
 import ./gauges { Dials }
+import ./modal { Modal }
 
 pub view Controls() {
   <section class="panel console">
@@ -74,7 +74,7 @@ view IconButton(label: Str, keys: Str, children: view(), ...button) {
 }
 
 view Help() {
-  <Dialog aria-label="How to play" class="help" on.close={game.show_help(false)}>
+  <Modal aria-label="How to play" class="help" on.close={game.show_help(false)}>
     <h2>"How to play"</h2>
     <p>
       "Press or drag to place the tug. It keeps pace with the nearest clump, or the one that you choose in the tree, and tows it by gravity. It refuels at its dock, until the store is empty."
@@ -87,5 +87,5 @@ view Help() {
     </p>
     <shortcuts.Sheet commands={commands.all}/>
     <footer><button class="primary" on.click={game.show_help(false)}>"Close"</button></footer>
-  </Dialog>
+  </Modal>
 }

@@ -1,12 +1,12 @@
 // The tally at the end of a pass: what missed, and what became of each clump's stones.
 import fields
 import extra/data_table { column }
-import widgets/dialog { Dialog }
 import ../game
 import ../life/herd { head_count }
 import ../rules/fuel { tanks_in_all }
 import ../rules/reckoning
 import ./lineage { name_of }
+import ./modal { Modal }
 
 data Row { name: Text, escaped: Int, moon: Int, planet: Int, flying: Int }
 Row is fields.Fields
@@ -28,7 +28,7 @@ pub view Tally() {
   ]
   live table = data_table.table(reckoning.rows(@stones).map(Row.of), row => row.name, @columns)
 
-  <Dialog aria-label="Tally" class="tally" on.close={game.dismiss_tally()}>
+  <Modal aria-label="Tally" class="tally" on.close={game.dismiss_tally()}>
     <h2>{game.verdict.title}</h2>
     <div class="stars" role="img" aria-label="{game.verdict.stars} of 3 stars">
       "{"★".repeat(game.verdict.stars)}{"☆".repeat(3 - game.verdict.stars)}"
@@ -46,5 +46,5 @@ pub view Tally() {
       <button on.click={game.begin(game.encounter)}>"Try again"</button>
       <button class="primary" autofocus on.click={game.begin_next()}>"Next asteroid"</button>
     </footer>
-  </Dialog>
+  </Modal>
 }

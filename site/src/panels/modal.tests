@@ -59,7 +59,7 @@ test "a tally of 16 rows opens at its verdict, and scrolls to the rest" {
   expect is_in_sight(tab, "Next asteroid") and is_in_sight(tab, css("td, th", text: "Loose"))
 
   // This clump merged with none of its stones landed.
-  expect tab.texts(css(".story", showing: "Topaz"))[0].ends_with(" sjoined Slate")
+  expect tab.texts(css(".story")).has("Topaz at 38 s joined Slate")
 }
 
 // Scrolling up moves nothing, and the last button can be scrolled to.

@@ -1,0 +1,53 @@
+// That nothing in the panels is cut off.
+import test_tabs { BoundingBox, BrowserTab, css, wait }
+import ../tabs { begin_pass, finish_pass, is_inside, open_window, press_keys }
+
+with test_tabs
+
+fn expect_whole_controls(tab: BrowserTab, width: Int, height: Int) {
+  (panel, tree) = (tab.bounding_box(css(".console")), tab.bounding_box(css(".family")))
+  window = BoundingBox { x: 0, y: 0, width: F64(width), height: F64(height) }
+  expect is_inside(panel, window) and is_inside(tree, window) and not panel.overlaps(tree)
+  boxes = tab.bounding_boxes(css(".console :is(button, meter)"))
+  expect boxes.size == 7 + 3 and not tab.overflows_horizontally(css(".console button"))
+  for i, box in boxes {
+    expect is_inside(box, panel) and box.width >= 24
+    expect not boxes[..i].any(other => other.overlaps(box))
+  }
+}
+
+// Of the rows that are drawn, each would fit in the tree, and has all of its words inside it.
+fn expect_whole_rows(tab: BrowserTab) {
+  tree = tab.bounding_box(css("[role=tree]"))
+  rows = tab.bounding_boxes(css("[role=treeitem]"))
+  expect rows.all(row => is_inside(BoundingBox { ..row, y: tree.y }, tree))
+  expect tab.bounding_boxes(css(".story > *")).all(words => rows.any(row => is_inside(words, row)))
+  expect not tab.overflows_horizontally(
+    css(".family :is(h2, [role=tree], .tree-text, .story, .news)")
+  )
+}
+
+test "on a small touch screen, the buttons and gauges are whole, and clear of the tree" {
+  set_time_limit(720s)
+  (width, height) = each((320, 640), (740, 360))
+  tab = open_window(width, height, has_touch: true)
+  expect_whole_controls(tab, width, height)
+  expect tab.is_visible("hits in 38 s")
+  expect_whole_rows(tab)
+}
+
+test "on a phone, a long forecast and a long ending can be read to their ends" {
+  set_time_limit(720s)
+  tab = open_window(390, 800, has_touch: true)
+  begin_pass(tab, "5. String of pearls", "left")
+  wait(6s)
+  expect tab.is_visible("will miss, via a tide")
+  expect_whole_rows(tab)
+
+  begin_pass(tab, "4. Short notice", "")
+  wait(20s)
+  press_keys(tab, "up{" down".repeat(6)}")
+  _ = finish_pass(tab)
+  expect tab.texts(css(".story .news"))[0] == "partly landed, joined Flint"
+  expect_whole_rows(tab)
+}

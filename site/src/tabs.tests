@@ -31,6 +31,19 @@ pub fn press_keys(tab: BrowserTab, keys: Str) {
   for key in keys.words() { tab.press(key) }
 }
 
+// In a wide window, these orders make more than 16 clumps, over several generations.
+pub fn shatter(tab: BrowserTab) {
+  begin_pass(tab, "3. Spinning top", "")
+  wait(4s)
+  press_keys(tab, "left{" right".repeat(8)}")
+  wait(11s)
+  press_keys(tab, "x down up up up up")
+  wait(8s)
+  tab.press("b")
+  wait(8s)
+  press_keys(tab, "x right{" left".repeat(8)}")
+}
+
 // Rounding can put a box a fraction of a pixel over.
 pub fn is_inside(inner: BoundingBox, outer: BoundingBox) -> Bool {
   outer.x - 0.5 <= inner.x <= outer.x + outer.width - inner.width + 0.5

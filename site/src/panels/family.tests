@@ -1,7 +1,9 @@
 // Choosing a clump, as the page shows it.
 import page { Rect }
 import test_tabs { BrowserTab, css, wait }
-import ../tabs { finish_pass, gauge, hard_pull, is_yellow, open_wide, press_keys, prompt, shows, skip }
+import ../tabs {
+  finish_pass, gauge, hard_pull, is_yellow, open_wide, press_keys, prompt, shows, skip,
+}
 
 with test_tabs
 

@@ -1,6 +1,6 @@
 // That nothing in the panels is cut off.
 import test_tabs { BoundingBox, BrowserTab, css, wait }
-import ../tabs { begin_pass, finish_pass, is_inside, open_window, press_keys }
+import ../tabs { begin_pass, finish_pass, is_inside, open_window, press_keys, shatter }
 
 with test_tabs
 
@@ -50,4 +50,59 @@ test "on a phone, a long forecast and a long ending can be read to their ends" {
   _ = finish_pass(tab)
   expect tab.texts(css(".story .news"))[0] == "partly landed, joined Flint"
   expect_whole_rows(tab)
+}
+
+test "from 320 pixels up, with or without touch, the buttons and gauges are whole" {
+  set_time_limit(720s)
+  tab = open_window(320, 640, has_touch: each(false, true))
+
+  // The layout changes after 720, and at 1100.
+  for width in [320, 330, 345, 360, 390, 480, 720, 721, 740, 767, 800, 1099, 1100, 1920] {
+    for height in [280, 800] {
+      tab.resize(width, height)
+      expect_whole_controls(tab, width, height)
+    }
+  }
+}
+
+// Only the rows near those in view are drawn, so this scrolls down through them all.
+fn expect_whole_tree(tab: BrowserTab) {
+  tab.scroll_by(css("[role=tree]"), 0, -2000)
+  var names = List<Text>()
+  loop {
+    wait(200ms)
+    expect_whole_rows(tab)
+    if tab.texts(css(".story b")) == names { break }
+    names = tab.texts(css(".story b"))
+    tab.scroll_by(css("[role=tree]"), 0, 100)
+  }
+}
+
+fn expect_whole_tally(tab: BrowserTab) {
+  for width in [320, 360, 390, 440, 441, 1280] {
+    tab.resize(width, 640)
+    expect not tab.overflows_horizontally(css(".tally, .tally :is(div, footer, button, td, th)"))
+  }
+}
+
+test "in any window, every row of a long tree can be read, and so can its tally" {
+  set_time_limit(720s)
+  tab = open_window(1280, 720, has_touch: each(false, true))
+  shatter(tab)
+  wait(10s)
+  for has_ended in [false, true] {
+    if has_ended {
+      tab.press("p")
+      _ = finish_pass(tab)
+      expect_whole_tally(tab)
+      tab.press("escape")
+    }
+
+    tab.press("p")
+    for (width, height) in [(320, 640), (390, 800), (721, 360), (1280, 720)] {
+      tab.resize(width, height)
+      expect_whole_controls(tab, width, height)
+      expect_whole_tree(tab)
+    }
+  }
 }

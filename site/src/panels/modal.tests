@@ -1,6 +1,6 @@
 // How the tally and the help open.
 import test_tabs { BrowserTab, css, wait }
-import ../tabs { begin_pass, finish_pass, hard_pull, is_inside, open_wide, open_window, press_keys }
+import ../tabs { begin_pass, finish_pass, hard_pull, is_inside, open_window, shatter }
 
 with test_tabs
 
@@ -43,15 +43,8 @@ test "on a phone's side, the tally opens at its verdict, and Enter begins the ne
 
 test "a tally of 16 rows opens at its verdict, and scrolls to the rest" {
   set_time_limit(720s)
-  tab = open_wide("3. Spinning top", "")
-  wait(4s)
-  press_keys(tab, "left{" right".repeat(8)}")
-  wait(11s)
-  press_keys(tab, "x down up up up up")
-  wait(8s)
-  tab.press("b")
-  wait(8s)
-  press_keys(tab, "x right{" left".repeat(8)}")
+  tab = open_window(1280, 720)
+  shatter(tab)
   _ = finish_pass(tab)
   expect tab.count(css(".tally tbody tr")) == 16
   expect shows_top(tab) and is_in_sight(tab, css(".stars"))

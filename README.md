@@ -12,6 +12,7 @@ An asteroid is heading for a world of dinosaurs. It's only a heap of 180 stones,
 - The prompt gives no **all-clear** while a clump's path meets a moon's tide. Nor does it while any clump's center is inside a moon's dashed ring, or for three seconds after the last was, or after a crack, and it then says that the pieces are still settling. Those are the pass's seconds, so a pause stops them and fast forward hurries them.
 - At the end, the page **tallies** what missed. You get one star if any dinosaur lives, two if no stone hits the planet, and three if the asteroid also ends in one piece. That last is waived in the encounter that begins inside a moon's tide. Stars last until the page is reloaded.
 - The tally and the help each **open at their top**, and scroll if the window is short. Enter begins the next asteroid from the tally, and closes the help.
+- From **320 pixels wide** up, with or without a touch screen, every button and gauge is whole, and the buttons' panel is clear of the family tree. A row of the tree takes more lines if its words need them. To leave them room, rows are indented by at most six generations, or four in a window up to 720 pixels wide.
 - There are **six encounters**. If you only watch, the first asteroid hits, and then an **autopilot** flies them all in turn.
 - `?` lists the **keys**. They all work at once after a click or a tap on the list of encounters or the family tree. Those two only keep the keys if you reach them by the keyboard, or while the list is open.
 

@@ -7,6 +7,13 @@
   --escaped: #6fe6a4;
   --dim: #a9adcb;
   --edge: 1rem;
+  --console-room: 21rem;
+  --least-row: 1.75rem;
+}
+
+/* Buttons and rows are larger on a touch screen. */
+@media (pointer: coarse) {
+  :root { --console-room: 23.5rem; --least-row: 2.5rem; }
 }
 
 html, body { height: 100%; overflow: hidden; background: #070716; }
@@ -38,12 +45,28 @@ canvas { position: fixed; inset: 0; width: 100%; height: 100%; touch-action: non
 .landed { color: var(--landed); }
 .escaped { color: var(--escaped); }
 
-.family { bottom: var(--edge); left: var(--edge); width: 21.5rem; }
+.family {
+  bottom: var(--edge);
+  left: var(--edge);
+  width: min(21.5rem, 100% - var(--console-room) - 2.5 * var(--edge));
+}
 .family [role="tree"] { max-height: 26vh; border: 0; background: none; }
 /* The button sits on top of the panel, so that no row moves when it comes or goes. */
 .family > button { position: absolute; bottom: calc(100% + 0.3rem); left: 0; }
-.story { display: flex; flex: 1; gap: 0.45rem; align-items: baseline; white-space: nowrap; }
-.story .news { margin-left: auto; color: var(--escaped); }
+/* A row grows to hold its words, and its indent leaves room for them however deep it is. */
+.family .tree-row { --indents: min(var(--depth), 6); height: auto; min-height: var(--least-row); }
+.family .tree-arrow { --depth: var(--indents); }
+.story {
+  display: flex;
+  flex: 1;
+  flex-wrap: wrap;
+  gap: 0 0.45rem;
+  align-items: baseline;
+  padding-block: 0.1rem;
+  line-height: 1.2;
+  white-space: normal;
+}
+.story .news { margin-left: auto; color: var(--escaped); text-align: right; }
 .story .threat { color: var(--landed); }
 .story.gone .news { color: var(--dim); }
 
@@ -61,12 +84,20 @@ canvas { position: fixed; inset: 0; width: 100%; height: 100%; touch-action: non
 }
 .tag.chosen { outline: 1px solid white; background: #000a; }
 
-.console { right: var(--edge); bottom: var(--edge); display: grid; gap: 0.6rem; }
+.console {
+  right: var(--edge);
+  bottom: var(--edge);
+  display: grid;
+  grid-template-columns: minmax(0, 1fr);
+  gap: 0.6rem;
+  max-width: var(--console-room);
+}
 .dials { display: grid; grid-template-columns: repeat(3, auto 1fr); gap: 0.5rem; align-items: center; }
 .dials label { color: var(--dim); font-size: 0.78rem; }
 .dials meter { width: 3.25rem; min-width: 100%; }
 .buttons { display: flex; gap: 0.3rem; justify-content: space-between; }
 .buttons > :not(.icon) { padding-inline: 0.45rem; }
+.buttons > .icon { flex-shrink: 1; min-width: 1.5rem; }
 .buttons [aria-pressed="true"] { background: #5fb8ff38; box-shadow: inset 0 0 0 1px #5fb8ff; }
 
 /* The tug often works under the heading, so presses go through it. */
@@ -120,14 +151,24 @@ dialog { border: 1px solid #ffffff26; background: #10102af2; }
   .heading h1 { font-size: 1.05rem; }
   .heading p { font-size: 0.78rem; }
   .advice { display: none; }
-  .console { left: var(--edge); gap: 0.3rem; }
+  .console { left: var(--edge); gap: 0.3rem; max-width: none; }
   .dials meter { width: 0; }
-  .buttons { gap: 0; }
+  .buttons { gap: 2px; }
   .counts { top: auto; bottom: 5.6rem; width: 40%; }
   .counts h2 { flex-direction: column; gap: 0; }
   .counts dt { font-size: 0.65rem; }
   .counts dd { font-size: 1rem; }
   .family { bottom: 5.6rem; width: calc(60% - 3 * var(--edge)); }
   .family [role="tree"] { max-height: 3.9rem; margin-inline: -0.6rem; font-size: 0.72rem; }
+  .family .tree-row { --indents: min(var(--depth) / 2, 2); }
   .story small { display: none; }
+}
+
+@media (max-width: 440px) {
+  .tally { max-width: none; padding-inline: 0.75rem; }
+  .tally :is(td, th) { padding-inline: 0.2rem; font-size: 0.8rem; }
+}
+
+@media (max-width: 360px) {
+  .buttons > :not(.icon) { padding-inline: 0.25rem; }
 }

@@ -78,6 +78,18 @@ fn expect_whole_tree(tab: BrowserTab) {
   }
 }
 
+// Rows that have wrapped are taller than the rest, and the tree still has to scroll to each.
+fn expect_keys_reach_each_row(tab: BrowserTab) {
+  for key in "end home{" down".repeat(18)}".words() {
+    tab.press_in(css("[role=tree]"), key)
+    wait(100ms)
+    expect is_inside(
+      tab.bounding_box(css(".is-current .story")),
+      tab.bounding_box(css("[role=tree]")),
+    )
+  }
+}
+
 fn expect_whole_tally(tab: BrowserTab) {
   for width in [320, 360, 390, 440, 441, 1280] {
     tab.resize(width, 640)
@@ -105,4 +117,7 @@ test "in any window, every row of a long tree can be read, and so can its tally"
       expect_whole_tree(tab)
     }
   }
+
+  tab.resize(320, 640)
+  expect_keys_reach_each_row(tab)
 }

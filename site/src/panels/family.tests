@@ -1,8 +1,8 @@
 // Choosing a clump, as the page shows it.
-import page { Rect }
-import test_tabs { BrowserTab, css, wait }
+import test_tabs { BoundingBox, BrowserTab, TestColor, css, wait }
 import ../tabs {
-  finish_pass, gauge, hard_pull, is_yellow, open_wide, press_keys, prompt, shows, skip,
+  begin_pass, open_window, finish_pass, gauge, hard_pull, is_yellow, open_wide, press_keys, prompt,
+  shows, skip,
 }
 
 with test_tabs
@@ -115,17 +115,16 @@ test "an arrow is kept for the chosen clump while the tug refuels, unless it's l
 // Whether a name tag, and the place above it where its clump is, can be seen.
 fn is_in_the_clear(tab: BrowserTab, name: Str) -> Bool {
   tag = tab.bounding_box(css(".tag", text: name))
-  both = Rect { x: tag.x, y: tag.y - 30, width: tag.width, height: tag.height + 30 }
+  is_uncovered(tab, BoundingBox { ..tag, y: tag.y - 30, height: tag.height + 30 })
+}
+
+fn is_uncovered(tab: BrowserTab, area: BoundingBox) -> Bool {
   sky = tab.bounding_box(css("canvas"))
   for panel in [".heading", ".counts", ".family", ".family > button", ".console"] {
-    if tab.count(css(panel)) == 0 { continue }
-    box = tab.bounding_box(css(panel))
-    if both.overlaps(Rect { x: box.x, y: box.y, width: box.width, height: box.height }) {
-      return false
-    }
+    if tab.count(css(panel)) > 0 and area.overlaps(tab.bounding_box(css(panel))) { return false }
   }
 
-  0 <= both.x <= sky.width - both.width and 0 <= both.y <= sky.height - both.height
+  0 <= area.x <= sky.width - area.width and 0 <= area.y <= sky.height - area.height
 }
 
 test "a chosen clump is kept clear of the panels, until it escapes" {
@@ -158,6 +157,30 @@ test "in a pause, the picture only moves for a chosen clump" {
   tab.click(css(".story b", text: "Flint"))
   wait(3s)
   expect is_in_the_clear(tab, "Flint")
+}
+
+fn is_lit(color: TestColor) -> Bool { max(color.r, max(color.g, color.b)) > 50 }
+
+test "on a small phone's side, a choice leaves the planet 45 pixels wide, and the asteroid clear" {
+  set_time_limit(720s)
+  (width, height) = each((640, 280), (667, 310))
+  is_paused = each(false, true)
+  tab = open_window(width, height, has_touch: true)
+  begin_pass(tab, "1. A new star", if is_paused { "p" } else { "" })
+  tab.tap(css(".story"))
+  skip(tab, 4s)
+
+  // At 1.5 pixels to a unit, the asteroid's center is 13 above its tag.
+  tag = tab.bounding_box(css(".tag"))
+  (x, y) = (tag.x + tag.width / 2, tag.y - 13)
+  expect is_uncovered(tab, BoundingBox { x: x - 10, y: y - 10, width: 20, height: 20 })
+
+  // The planet is 14 units down and 112 across, or 103 after four seconds. Its air ends by 36
+  // pixels.
+  planet = x + if is_paused { 168.0 } else { 154.0 }
+  for across in [-36.0, -22.0, 0.0, 22.0, 36.0] {
+    expect shows(tab, planet + across, y + 21, is_lit, reach: 0) == (across.abs() < 36)
+  }
 }
 
 // Each row's name, and its forecast or what became of it.

@@ -70,3 +70,78 @@ test "each piece of a torn asteroid stays in the clear, from three seconds after
 
   expect cameras.size > 3 and looks > 3000
 }
+
+// ## Small windows
+
+// A phone on its side, in pixels. Its sky ends 144 above the bottom.
+data Phone { sky: Vec2, panels: List<Area> }
+
+fn Phone.new(width: F32, height: F32, tree_height: F32) -> Phone {
+  (middle, bottom) = (width * 0.6, height - 90)
+  top = bottom - tree_height
+  panels: List<Area> = [
+    Area { low: vec2(8, 8), high: vec2(width - 8, 70) },
+    Area { low: vec2(middle - 8, bottom - 99), high: vec2(width - 8, bottom) },
+    Area { low: vec2(8, top), high: vec2(middle - 16, bottom) },
+    Area { low: vec2(8, top - 41), high: vec2(109, top - 5) },
+  ]
+  Phone { sky: vec2(width, height - 144), panels }
+}
+
+// The tree has one row or several. In some of these, no gap has room for a name tag.
+const phones: List<Phone> = [
+  Phone(640, 280, 78),
+  Phone(640, 280, 100),
+  Phone(667, 310, 78),
+  Phone(667, 310, 100),
+  Phone(667, 375, 100),
+  Phone(568, 255, 78),
+]
+
+fn Phone.camera(self, tracks: [Track]) -> Camera {
+  Camera { ..Camera(tracks), aspect: @sky.x / @sky.y, clear: clearing.among(@panels, @sky) }
+}
+
+fn Phone.planet_width(self, camera: Camera) -> F32 {
+  (camera.to_window(vec2(15, 0)) - camera.to_window(vec2(-15, 0))).x * @sky.x
+}
+
+fn Phone.shows(self, camera: Camera, at: Vec2) -> Bool {
+  pixel = camera.to_window(at) * @sky
+  camera.shows_in(whole_window, at, 0)
+    and not @panels.any(panel => pixel.max(panel.low).min(panel.high) == pixel)
+}
+
+test "whichever piece is chosen on a phone, it's under no panel, and the planet stays large enough" {
+  set_time_limit(240s)
+  var flight = Flight(encounters.all[each(0..encounters.all.size)])
+  flight.send_tug(flight.tracks[0].bulk.at + vec2(0, 11))
+
+  // Each phone has a camera with no choice. A copy of it starts to follow each clump at its birth.
+  var unchosen = phones.map(phone => phone.camera(flight.tracks))
+  var cameras = Map<(Int, Int), Camera>(), looks = 0
+  while not flight.is_over {
+    flight.step()
+    for i, phone in phones {
+      before = copy unchosen[i]
+      unchosen[i].follow(flight.tracks, none, step_seconds)
+      least = min(45, phone.planet_width(unchosen[i]))
+      for track in flight.tracks {
+        clump = track.clump else continue
+        edit camera = cameras.get_or_insert((clump, i), before)
+        camera.follow(flight.tracks, track.bulk, step_seconds)
+        expect phone.planet_width(camera) >= least - 0.001
+
+        has_had_time = flight.steps >= flight.census.clumps[clump].born * 6 + 180
+        if not has_had_time or track.bulk.at.x.abs() > 140 or track.bulk.at.y.abs() > 75 {
+          continue
+        }
+
+        expect phone.shows(camera, track.bulk.at)
+        looks += 1
+      }
+    }
+  }
+
+  expect looks > 6000
+}

@@ -28,6 +28,7 @@ An asteroid is heading for a world of dinosaurs. It's only a heap of 180 stones,
 - `N` chooses the next clump that will hit or graze, going down the whole tree from the chosen row, or from the top, and wrapping round. It opens the branch and scrolls to the row. With no such clump, it does nothing. `C` or **Tow nearest** clears the choice.
 - The choice stays with the name in a split, and passes to the clump that swallows it in a merge. It's cleared when its clump is otherwise gone, by a new pass, and by choosing a gone clump's row.
 - Within three seconds, the picture brings the chosen clump clear of the panels, and keeps it so. It follows as far as it does for any clump: 140 units from the planet along the window's length, and 75 across.
+- A choice never zooms out past where the planet is **45 pixels** wide, nor at all if it would be smaller than that with no choice. Where that leaves too little room, the clump goes in the middle of the best gap between the panels, even if the planet is then hidden.
 
 ### Cracking a clump
 - `B` or **Crack** cuts the tug's clump through its center, square to the line from there to the tug, with a flash along the cut. The two sides move apart along that line at 2 units a second, on top of the motion that they had. The lighter side takes more of that, so their common center stays on its course.
@@ -107,7 +108,7 @@ The proofs don't cover the physics, or what the page does with their figures. Th
 - A pass ends when no stone is in flight, or after 200 seconds. If nothing is forecast to hit or graze, it's called off after 100, or after 60 with at most 30 stones left. A forecast looks 90 seconds ahead. Any stones that are left go on moving, and the tally and the pass's stars follow them until another pass begins.
 - A tug rests at its dock when it's there and bound for nowhere else, so one that flies through takes no fuel.
 - An arrow moves a kept order a little, as it moves a tow. A pointer that's still held when the tank runs dry gives an order too, and so does the autopilot. A kept order's brackets are dim.
-- The picture moves to a chosen clump during a pause too, so that you can stop and aim. It zooms out if that's needed to keep the planet in sight as well. The heading counts as a panel, and the tally doesn't.
+- The picture moves to a chosen clump during a pause too, so that you can stop and aim. Up to the limit of 45 pixels, it zooms out if that's needed to keep the planet in sight as well. Where no gap has room for a name tag, it doesn't zoom out to fit one. The heading counts as a panel, and the tally doesn't.
 - A crack's 2 units a second is the speed between its sides, and not of each. Until the split is declared they're still one clump, and the path and the prompt's warnings go by their common center. A side with fewer than four stones comes away as loose stones, and cracking a clump of one stone burns the fuel and pushes nothing.
 - A crack ends the hold of a pointer that's still down, as "Let go" does. There's none while the help is open, or once the pass is over. One that takes the last of the tank leaves the tug dry.
 - The physics is tuned for play. Moons are very dense, near stones pull on each other harder than points would, and the tug has no pull at its dock and collides with nothing.

@@ -37,7 +37,7 @@ task play {
   loop {
     now = await Window.next_frame()
     graphics.resize_to_display(canvas)
-    if game.world.flight.chosen is not none { game.set_clearing(find_clearing()) }
+    if game.world.flight.chosen is not none { measure_layout() }
     game.advance((now - last_frame) / 1000.0)
     game.resize(F32(max(canvas.width, 1)) / F32(max(canvas.height, 1)))
     picture.draw(canvas, game.world)
@@ -46,10 +46,10 @@ task play {
 }
 
 // The panels change size with the window and with what they say, so they're measured as drawn.
-fn find_clearing() -> Area {
+fn measure_layout() {
   panels = [".heading", ".counts", ".family", ".family > button", ".console"].filter_map(area_of)
   sky = area_of("canvas") else panic("the page has a canvas")
-  clearing.among(panels, sky.high)
+  game.set_layout(panels, sky.high)
 }
 
 fn area_of(selector: Str) -> Area? {

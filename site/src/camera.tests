@@ -9,14 +9,15 @@ test "a place in the window and a place in space convert both ways" {
 }
 
 // These are about what the panels leave of a wide window, a phone, and a phone on its side.
-const layouts: List<(F32, Area)> = [
-  (1.78, Area { low: vec2(0.02, 0.18), high: vec2(0.98, 0.57) }),
-  (0.59, Area { low: vec2(0.08, 0.11), high: vec2(0.92, 0.86) }),
-  (2.16, Area { low: vec2(0.46, 0.33), high: vec2(0.96, 0.72) }),
+const layouts: List<(F32, F32, Area)> = [
+  (1.78, 720, Area { low: vec2(0.02, 0.18), high: vec2(0.98, 0.57) }),
+  (0.59, 390, Area { low: vec2(0.08, 0.11), high: vec2(0.92, 0.86) }),
+  (2.16, 390, Area { low: vec2(0.46, 0.33), high: vec2(0.96, 0.72) }),
 ]
 
 fn camera_for(tracks: [Track], layout: Int) -> Camera {
-  Camera { ..Camera(tracks), aspect: layouts[layout].0, clear: layouts[layout].1 }
+  (aspect, short_side, clear) = layouts[layout]
+  Camera { ..Camera(tracks), aspect, short_side, clear }
 }
 
 fn Camera.shows_in(self, area: Area, at: Vec2, radius: F32) -> Bool {
@@ -99,7 +100,12 @@ const phones: List<Phone> = [
 ]
 
 fn Phone.camera(self, tracks: [Track]) -> Camera {
-  Camera { ..Camera(tracks), aspect: @sky.x / @sky.y, clear: clearing.among(@panels, @sky) }
+  Camera {
+    ..Camera(tracks),
+    aspect: @sky.x / @sky.y,
+    short_side: @sky.y,
+    clear: clearing.among(@panels, @sky),
+  }
 }
 
 fn Phone.planet_width(self, camera: Camera) -> F32 {
@@ -144,4 +150,25 @@ test "whichever piece is chosen on a phone, it's under no panel, and the planet 
   }
 
   expect looks > 6000
+}
+
+test "the limit leaves a picture alone if its planet is 45 pixels wide without it" {
+  phone = Phone(667, F32(each(310, 375, 400, 450)), 78)
+  bulk = Bulk {
+    at: vec2(each(-140.0, -60.0, 30.0), each(-40.0, 0.0)),
+    velocity: vec2(0, 0),
+    radius: 5,
+  }
+
+  var limited = phone.camera([]), unlimited = Camera { ..phone.camera([]), short_side: 10_000 }
+  for _ in 0..600 {
+    limited.follow([], bulk, step_seconds)
+    unlimited.follow([], bulk, step_seconds)
+  }
+
+  if phone.planet_width(unlimited) >= 45 {
+    expect limited.picture() == unlimited.picture()
+  } else {
+    expect (phone.planet_width(limited) - 45).abs() < 0.01
+  }
 }

@@ -21,6 +21,11 @@ test "the clearing is the band between the panels, unless the window is too shor
   expect edges(844, 390, 200) == [392, 130, 812, 282]
 }
 
+test "if no gap has room for a name tag, the clearing is a line along the middle of the best" {
+  found = among([area_at(0, 0, 400, 70), area_at(0, 90, 400, 110)], vec2(400, 200))
+  expect found == Area { low: vec2(64, 80) / vec2(400, 200), high: vec2(336, 80) / vec2(400, 200) }
+}
+
 test "a window that's all panels is used as it is" {
   expect among([area_at(0, 0, 300, 200)], vec2(300, 200)) == whole_window
   expect among([], vec2(0, 0)) == whole_window

@@ -56,7 +56,10 @@ pub fn advance(seconds: F64) {
   if @hold is some(hold) { point(hold.pointer, hold.at) }
   if @is_paused or @shows_help {
     // Someone who has paused to aim needs to see the clump that they choose.
-    if @world.flight.chosen is not none { @world.move_camera(F32(min(seconds, longest_frame))) }
+    if @world.flight.chosen is not none {
+      @world.move_camera(F32(min(seconds, longest_frame)), is_paused: true)
+    }
+
     return
   }
 
@@ -90,7 +93,11 @@ fn linger(seconds: F64) {
 // `aspect` is the window's width over its height.
 pub fn resize(aspect: F32) { @world.camera.aspect = aspect }
 
-pub fn set_clearing(clear: Area) { @world.camera.clear = clear }
+// The panels and the window's size are in pixels.
+pub fn set_layout(panels: [Area], window: Vec2) {
+  @world.camera.clear = clearing.among(panels, window)
+  @world.camera.short_side = min(window.x, window.y)
+}
 
 pub fn begin(number: Int) {
   aspect = @world.camera.aspect

@@ -34,8 +34,8 @@ pub fn World.crack(edit self) {
   if @flight.crack() is some(cut) { @wake.flash_along(cut) }
 }
 
-pub fn World.move_camera(edit self, seconds: F32) {
-  @camera.follow(@flight.tracks, @flight.chosen_track()?.bulk, seconds)
+pub fn World.move_camera(edit self, seconds: F32, is_paused: Bool = false) {
+  @camera.follow(@flight.tracks, @flight.chosen_track()?.bulk, seconds, is_paused)
 }
 
 fn World.witness(edit self, event: Event) {

@@ -183,6 +183,28 @@ test "on a small phone's side, a choice leaves the planet 45 pixels wide, and th
   }
 }
 
+// The distance between two clumps' tags goes with the picture's scale.
+fn spread(tab: BrowserTab) -> F64 {
+  tab.bounding_box(css(".tag", text: "Flint")).y
+    - tab.bounding_box(css(".tag", text: "Chicxulub")).y
+}
+
+test "in a pause, a choice moves a picture that's already small, and doesn't zoom it out" {
+  set_time_limit(720s)
+  tab = open_window(640, 280, has_touch: true)
+  begin_pass(tab, "1. A new star", hard_pull)
+
+  // The planet is then just under 45 pixels wide, and the picture was still drifting out.
+  wait(25s)
+  tab.press("p")
+  before = spread(tab)
+  tab.tap(css(".story b", text: "Flint"))
+  wait(4s)
+  expect is_chosen(tab, "Flint") and spread(tab).is_near(before, 0.1)
+  tag = tab.bounding_box(css(".tag", text: "Flint"))
+  expect is_uncovered(tab, BoundingBox { ..tag, y: tag.y - 12, height: 12 })
+}
+
 // Each row's name, and its forecast or what became of it.
 fn endings(tab: BrowserTab) -> List<Text> {
   tab.texts(css(".story :is(b, .news)")).chunks(2).map(cells => cells.join(" "))

@@ -3,7 +3,7 @@
 An asteroid is heading for a world of dinosaurs. It's only a heap of 180 stones, held together by their own weak gravity. Tow it aside with a small, heavy tug. Pull too hard, or pass too near a moon, and it stretches into a string of clumps, each with a name, a parent and a path of its own.
 
     stet run     # serves it at http://127.0.0.1:8080, for a browser that has WebGPU
-    stet test    # takes about a quarter of an hour, since the page's tests draw in software
+    stet test    # takes about twenty minutes, since the page's tests draw in software
     stet prove
 
 ## Playing
@@ -43,6 +43,8 @@ The owner has settled these, as well as the margin and the wait under "Playing":
 - Stones in orbit cost no star until one comes down during that pass.
 - Stones that land on a moon while still in the clump cost no star.
 - Escape doesn't wait for the outermost moon, so stones can escape inside its orbit.
+- "In orbit" looks only 90 seconds ahead, and a path that misses by way of a tide is green.
+- A pass in which the autopilot had a turn keeps no stars.
 
 ### What's proved
 A pass moves in *steps*, 60 to a second. At every sixth step, a *survey* finds which stones touch, directly or through others. The *census*, in site/src/rules, records each stone's clump and fate from those surveys.
@@ -93,9 +95,10 @@ The proofs don't cover the physics, or what the page does with their figures. Th
 - The physics: a gentle tow keeps the heap whole, a hard pull or a moon tears it, and the tug goes where it's sent. Each encounter is a disaster if it's left alone, the autopilot can win each, and a player who lets go when told can get three stars in each.
 - How much fuel a pull burns, and that a tug which is passing through its dock takes none. That a press or an arrow replaces the earlier order, picks the nearest clump if none is chosen, and puts the tug at that place. That the autopilot refuels, and ignores the choice.
 - Where a clump's center is, where a crack cuts, and that its sides part at 2 units a second about a center that keeps its course. That a pause refuses a crack, and that only one that's allowed takes over from the autopilot.
-- Which clump `N` chooses, and that the picture keeps a chosen clump clear of the panels.
+- Which clump `N` chooses, and that the picture keeps a chosen clump clear of the panels, within the limit on zooming out.
 - Which dinosaurs die, which encounter has the waiver, and which passes and verdicts reach the scoreboard.
 - The keys, the pointer and touch, and the rest of the prompt's advice, including that the all-clear waits while a path meets a tide, and that it does come. No test can click inside the open list of encounters, so they send the events of that click.
+- That the tally and the help open at their tops, and that no button, gauge or row is cut off. Those are measured in Chromium, in windows from 320 pixels wide up, and with a tree of three generations.
 - What the page shows. Its tests read the panels, including a tally with all four fates and a tree with grandchildren. They look in the picture for the stones, tug, dock, brackets, a crack's flash, paths, trails, planet, moon, trees, dinosaurs, fire and bones. They use a software GPU, and the page hasn't been tried on a real one.
 
 ## Where the brief and the tickets were silent

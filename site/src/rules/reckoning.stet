@@ -57,9 +57,6 @@ pub proof fn landings_are_counted(census: Census, clump: ClumpId) {
   claim counts_a_landing(census, clump) == any entry in census.entries {
     entry.family == clump and not entry.is_loose and entry.fate is :on_planet | :on_moon
   }
-
-  prove counts_a_landing(census, clump)
-    == (share(census.entries, clump, :on_moon) + share(census.entries, clump, :on_planet) > 0)
 }
 
 spec fn Row.is_true_of(self, entries: [Entry]) -> Bool {

@@ -84,7 +84,7 @@ The results:
 - Each star is given exactly when "Playing" says, and needs the ones before it. This takes on trust how many dinosaurs lived, and whether the encounter waives staying whole.
 - If a pass's stars change after it ends, the scoreboard keeps the last that it was given. No pass costs the stars of an earlier one.
 - The final tally counts each stone once, under its clump and its fate, and adds up to the original asteroid. "Missed the planet" is all that are neither on it nor in flight. The fuel that was burned is given to the nearest tenth.
-- The list that the family tree is drawn from has every clump, with its true parent and second of birth.
+- The list that the family tree is drawn from has every clump, with its true parent, second of birth and number of stones in flight.
 - In that list, a gone clump is said to have landed, wholly or partly, just when the tally counts a stone on the planet or a moon under its name. The rest of its words are only tested.
 
 ### What's only tested

@@ -37,6 +37,8 @@ pub fn stories(flight: Flight) -> List<Story> {
     0 <= flight.census.clumps[id].born - story.born_second * 10 < 10
   }
 
+  claim every id, story in result { story.flying == flight.census.members(id).size }
+
   // A gone clump is said to have landed just when the tally has a landed stone under its name.
   claim every id, story in result {
     if story.flying == 0 {

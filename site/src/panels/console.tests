@@ -1,6 +1,8 @@
 // Cracking a clump, as the page shows it.
 import test_tabs { BrowserTab, TestColor, css, open_tab, wait }
-import ../tabs { finish_pass, gauge, hard_pull, open_wide, open_window, prompt, shows, skip }
+import ../page_tests/tabs {
+  finish_pass, gauge, hard_pull, open_wide, open_window, prompt, shows, skip,
+}
 
 with test_tabs
 

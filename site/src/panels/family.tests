@@ -1,6 +1,6 @@
 // Choosing a clump, as the page shows it.
 import test_tabs { BoundingBox, BrowserTab, TestColor, css, wait }
-import ../tabs {
+import ../page_tests/tabs {
   begin_pass, open_window, finish_pass, gauge, hard_pull, is_yellow, open_wide, press_keys, prompt,
   shows, skip,
 }

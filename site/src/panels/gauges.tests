@@ -1,6 +1,8 @@
 // Refuelling, as the page shows it.
 import test_tabs { BrowserTab, TestColor, becomes_true, css, wait }
-import ../tabs { finish_pass, gauge, hard_pull, is_yellow, open_wide, press, prompt, shows, skip }
+import ../page_tests/tabs {
+  finish_pass, gauge, hard_pull, is_yellow, open_wide, press, prompt, shows, skip,
+}
 
 with test_tabs
 

@@ -1,6 +1,6 @@
 // That nothing in the panels is cut off.
 import test_tabs { BoundingBox, BrowserTab, css, wait }
-import ../tabs { begin_pass, finish_pass, is_inside, open_window, press_keys, shatter }
+import ../page_tests/tabs { begin_pass, finish_pass, is_inside, open_window, press_keys, shatter }
 
 with test_tabs
 

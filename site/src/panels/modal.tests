@@ -1,6 +1,6 @@
 // How the tally and the help open.
 import test_tabs { BrowserTab, css, wait }
-import ../tabs { begin_pass, finish_pass, hard_pull, is_inside, open_window, shatter }
+import ../page_tests/tabs { begin_pass, finish_pass, hard_pull, is_inside, open_window, shatter }
 
 with test_tabs
 

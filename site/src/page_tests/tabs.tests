@@ -1,17 +1,33 @@
-// Steps and questions that the page's tests share.
+// Steps and questions that the page's tests share. Each other file here tests one subject.
+//
+// Most of those tests begin with `set_time_limit(720s)`. A test otherwise gets 30 seconds, but the
+// page takes about one for each second of a pass, and far longer to draw in software. The longest
+// take a few minutes, and the rest of the limit is for a slower machine. Stet only accepts it as a
+// literal in the test's own block, so no helper or constant can hold it.
 import test_tabs { BoundingBox, BrowserTab, TestColor, css, open_blank_tab, wait }
 
-// The page runs in this window, but doesn't draw its picture.
-pub fn open_window(width: Int, height: Int, has_touch: Bool = false) -> BrowserTab {
+// The page runs in this window, but only draws its picture if that's asked for.
+pub fn open_window(
+  width: Int,
+  height: Int,
+  has_touch: Bool = false,
+  is_drawn: Bool = false,
+) -> BrowserTab {
   tab = open_blank_tab()
   tab.add_gpu()
   if has_touch { tab.add_touch_screen() }
-  tab.set_gpu_drawing(false)
+  tab.set_gpu_drawing(is_drawn)
   tab.resize(width, height)
   tab.set_frame_rate(10)
   tab.visit("/")
   wait(200ms)
   tab
+}
+
+// In a window of this size, the first picture has 5 pixels to a unit. The asteroid's center is at
+// (135, 190), and the planet's is at (695, 260).
+pub fn open_small(has_touch: Bool = false, is_drawn: Bool = false) -> BrowserTab {
+  open_window(875, 500, has_touch, is_drawn)
 }
 
 // Begins an encounter, and presses these keys before its first step.
@@ -77,6 +93,10 @@ pub fn shows(
 }
 
 pub fn is_yellow(color: TestColor) -> Bool { color.r > 200 and color.g > 160 and color.b < 120 }
+
+pub fn is_orange(color: TestColor) -> Bool {
+  color.r > 160 and color.r - 30 > color.g > color.b + 30
+}
 
 pub fn press(tab: BrowserTab, x: F64, y: F64) {
   tab.point_at(css("canvas"), x, y)

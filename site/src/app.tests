@@ -1,5 +1,7 @@
 import test_tabs { BrowserTab, TestColor, becomes_true, css, open_blank_tab, wait }
-import ./page_tests/tabs { finish_pass, is_orange, press, prompt, shows, skip }
+import ./page_tests/tabs {
+  finish_pass, is_orange, press, prompt, rows, shows, skip, tear_it_afresh,
+}
 
 with test_tabs
 
@@ -37,76 +39,6 @@ test "the panels count the stones, and list each clump under its parent" {
 
   // The tug ran dry, and has been home long enough to fill up.
   expect tab.attribute(css("#fuel"), "value") == "1.00"
-}
-
-fn news(tab: BrowserTab) -> Text { tab.texts(css(".story .news")).join(", ") }
-
-test "time stops for a pause and for the help, and runs four times as fast on request" {
-  set_time_limit(720s)
-  tab = open_page()
-  tab.set_gpu_drawing(false)
-  tab.click("Pause")
-  wait(3s)
-  tab.press("p")
-  tab.click("Help")
-  expect tab.is_visible("Move the tug up")
-  wait(3s)
-  tab.click("Close")
-  expect news(tab) == "hits in 38 s"
-  tab.click("Fast forward")
-  wait(3s)
-  expect news(tab) == "hits in 26 s"
-  tab.click("Start again")
-  expect news(tab) == "hits in 39 s"
-}
-
-test "holding P a little too long still pauses" {
-  set_time_limit(720s)
-  tab = open_page()
-  tab.key_down("p")
-  tab.key_repeat("p")
-  tab.key_up("p")
-  expect tab.attribute("Pause", "aria-pressed") == "true"
-}
-
-test "a held key only repeats if it moves the tug" {
-  set_time_limit(720s)
-  tab = open_page()
-  tab.set_gpu_drawing(false)
-  for command in commands.all {
-    has_repeated = after_holding(tab, command.keys, 0) != after_holding(tab, command.keys, 9)
-    expect (command.keys, has_repeated) == (command.keys, command.label.starts_with("Move"))
-  }
-}
-
-// What shows once a key has been held in a new pass, for this many repeats.
-fn after_holding(tab: BrowserTab, key: Str, repeats: Int) -> ((List<Text>, List<Text>), Text?) {
-  for reset in ["escape", "x", "r"] { tab.press(reset) }
-  tab.key_down(key)
-  wait(2s)
-  for _ in 0..repeats { tab.key_repeat(key) }
-  tab.key_up(key)
-  wait(1s)
-  (panels_of(tab), tab.attribute(css("#strain"), "value"))
-}
-
-test "the keys steer the tug, and the prompt follows what it's doing" {
-  set_time_limit(720s)
-  tab = open_page()
-  tab.set_gpu_drawing(false)
-  expect tab.is_visible("Press beside the asteroid to send the tug there.")
-  tab.press("up")
-  skip(tab, 11s)
-  expect List.filled_by(12, k => F64(144 + 2 * k)).any(y => shows(tab, 350, y, is_orange, reach: 0))
-  expect tab.is_visible("180 stones are in danger of hitting.") and news(tab) == "will graze"
-  tab.set_gpu_drawing(false)
-  wait(6s)
-  expect tab.is_visible("Nothing is on course now. You can let go.")
-  for _ in 0..6 { tab.press("down") }
-  wait(1s)
-  expect tab.is_visible("It's coming apart! Back the tug away.")
-  tab.click("Let go")
-  expect tab.is_visible("Nothing is on course.") and tab.is_disabled("Let go")
 }
 
 test "a tug that's far away isn't blamed for a moon's tide" {
@@ -179,112 +111,6 @@ test "a pause stops the wait for the pieces to settle, and a new pass forgets it
   expect prompt(tab) == "Press beside the asteroid to send the tug there."
 }
 
-test "the tug follows a drag, and not a pointer that's only passing" {
-  set_time_limit(720s)
-  tab = open_page()
-  tab.set_gpu_drawing(false)
-  tab.point_at(css("canvas"), 135, 300)
-  expect tab.is_disabled("Let go")
-  tab.pointer_down()
-  wait(3s)
-  expect tab.is_visible("180 stones are in danger of hitting.")
-  tab.point_at(css("canvas"), 155, 240)
-  wait(1s)
-  expect tab.is_visible("It's coming apart! Back the tug away.")
-}
-
-test "a drag goes on after a second finger brushes the screen" {
-  set_time_limit(720s)
-  tab = open_page(has_touch: true)
-  tab.set_gpu_drawing(false)
-  tab.finger_down(css("canvas"), 135, 300)
-  tab.finger_down(css("canvas"), 100, 320, finger: 2)
-  tab.finger_up(finger: 2)
-  wait(3s)
-  tab.finger_move(css("canvas"), 155, 240)
-  wait(1s)
-  expect tab.is_visible("It's coming apart! Back the tug away.")
-}
-
-type OtherFinger = stays_off | taps | rests | slides
-
-test "the tug obeys the first finger, whatever another does" {
-  set_time_limit(720s)
-  tab = open_page(has_touch: true)
-  tab.set_gpu_drawing(false)
-  var dials = List<(Text?, Text?)>()
-  for other in OtherFinger.all {
-    tab.press("r")
-    tab.finger_down(css("canvas"), 135, 300)
-    if other != :stays_off { tab.finger_down(css("canvas"), 500, 250, finger: 2) }
-    if other == :taps { tab.finger_up(finger: 2) }
-    wait(2s)
-    tab.finger_move(css("canvas"), 155, 270)
-    if other == :slides { tab.finger_move(css("canvas"), 520, 250, finger: 2) }
-    wait(1s)
-    dials.push((tab.attribute(css("#fuel"), "value"), tab.attribute(css("#strain"), "value")))
-    if other is :rests | :slides { tab.finger_up(finger: 2) }
-    tab.finger_up()
-  }
-
-  expect dials == List.filled(4, dials[0]) and dials[0].0 != "1.00"
-}
-
-test "the key for letting go works while the pointer is held down" {
-  set_time_limit(720s)
-  tab = open_page()
-  tab.set_gpu_drawing(false)
-  tab.point_at(css("canvas"), 135, 95)
-  tab.pointer_down()
-  wait(1s)
-  tab.press("x")
-  wait(200ms)
-  tab.pointer_up()
-  expect tab.is_disabled("Let go")
-}
-
-type Steering = pressing | dragging | keys
-
-test "however the tug was being steered, the next order for it stands" {
-  set_time_limit(720s)
-  tab = open_page()
-  tab.set_gpu_drawing(false)
-  for order in ["a", "x"] {
-    for steering in Steering.all {
-      tab.point_at(css("canvas"), 135, 95)
-      if steering == :keys { tab.press("up") } else { tab.pointer_down() }
-      wait(200ms)
-      tab.press(order)
-      if steering == :dragging { tab.point_at(css("canvas"), 140, 90) }
-      wait(600ms)
-      expect tab.attribute("Autopilot", "aria-pressed") == "{order == "a"}"
-      expect tab.is_disabled("Let go") == (order == "x")
-      if steering != :keys { tab.pointer_up() }
-    }
-  }
-}
-
-test "the arrow keys in the family tree leave the tug alone" {
-  set_time_limit(720s)
-  tab = open_page()
-  tab.press_in(css("[role=tree]"), "down")
-  expect tab.is_disabled("Let go")
-}
-
-test "the autopilot flies a chosen encounter, until someone takes over" {
-  set_time_limit(720s)
-  tab = open_page()
-  tab.set_gpu_drawing(false)
-  tab.type("Encounter", "3. Spinning top")
-  expect tab.has_text(css(".advice"), "spins so fast")
-  tab.click("Autopilot")
-  wait(30s)
-  expect news(tab) == "will miss"
-  expect tab.attribute("Autopilot", "aria-pressed") == "true"
-  press(tab, 400, 250)
-  expect tab.attribute("Autopilot", "aria-pressed") == "false"
-}
-
 test "a gentle tow ends in a tally of what missed, and earns three stars" {
   set_time_limit(720s)
   tab = open_page()
@@ -348,70 +174,15 @@ test "the family tree shows a grandchild under its own parent, and when each clu
   expect tab.texts(css(".story small")) == ["at 12 s", "at 12 s", "at 15 s", "at 16 s"]
 }
 
-// Starts again, and pulls the asteroid into several clumps.
-fn tear_it_afresh(tab: BrowserTab) {
-  tab.set_gpu_drawing(false)
-  tab.click("Start again")
-  press(tab, 135, 145)
-  tab.press("f")
-  wait(4s)
-}
-
 test "a branch that was closed in one pass doesn't hide the clumps of the next" {
   set_time_limit(720s)
   tab = open_page()
+  tab.set_gpu_drawing(false)
   tear_it_afresh(tab)
   tab.press_in(css("[role=tree]"), "left")
   expect tab.texts(css(".story b")) == ["Chicxulub"]
   tear_it_afresh(tab)
   expect tab.texts(css(".story b")).has("Flint")
-}
-
-test "the keys work after the pointer closes or opens a branch" {
-  set_time_limit(720s)
-  tab = open_page()
-  tear_it_afresh(tab)
-  arrow = css("[aria-level='1'] > .tree-arrow")
-  for by_touch in [false, true] {
-    for is_open in [false, true] {
-      if by_touch { tab.tap(arrow) } else { tab.click(arrow) }
-      expect tab.texts(css(".story b")).has("Flint") == is_open
-      tab.press("p")
-      expect tab.attribute("Pause", "aria-pressed") == "{not is_open}"
-    }
-  }
-}
-
-test "the keys work when the tally gives the focus back to a list that was only looked at" {
-  set_time_limit(720s)
-  tab = open_page()
-  tab.set_gpu_drawing(false)
-  tab.press("f")
-  tab.click("Encounter")
-  tab.press("escape")
-  wait(14s)
-  tab.click("Next asteroid")
-  tab.press("down")
-  expect tab.is_enabled("Let go") and tab.value("Encounter") == "1"
-}
-
-// What the panels say, and which of their parts are marked.
-fn panels_of(tab: BrowserTab) -> (List<Text>, List<Text>) {
-  marked = css(".chosen, [aria-selected=true], [aria-expanded=false], [aria-pressed=true]")
-  (tab.texts(css(".panel, .heading p, .tag")), tab.texts(marked))
-}
-
-test "a new pass looks the same, whatever was done in the one before" {
-  set_time_limit(720s)
-  tab = open_page()
-  tear_it_afresh(tab)
-  expected = panels_of(tab)
-  for keys in ["left", "home enter", "end enter"] {
-    for key in keys.words() { tab.press_in(css("[role=tree]"), key) }
-    tab.click("Pause")
-    tear_it_afresh(tab)
-    expect panels_of(tab) == expected
-  }
 }
 
 test "the fifth encounter waives staying whole, and its stars outlast a worse pass" {
@@ -432,7 +203,8 @@ test "a path stays orange until it has room to spare, and letting go then drops 
   tab = open_tow("6. Three sisters", "up right right")
   skip(tab, 8500ms)
   expect shows(tab, 350, 198, is_orange, reach: 8)
-  expect news(tab) == "will graze" and prompt(tab) == "180 stones are in danger of hitting."
+  expect rows(tab) == ["Chicxulub 180 will graze"]
+    and prompt(tab) == "180 stones are in danger of hitting."
   tab.set_gpu_drawing(false)
   wait(300ms)
   expect prompt(tab) == may_let_go

@@ -116,3 +116,23 @@ pub fn finish_pass(tab: BrowserTab) -> Text {
   while tab.count(css(".tally")) == 0 { wait(1s) }
   tab.texts(css(".tally h2"))[0]
 }
+
+// Each row of the family tree: its name, its stones, when it was born, and its forecast or ending.
+// A narrow window leaves out the birth.
+pub fn rows(tab: BrowserTab) -> List<Text> { tab.texts(css(".story")) }
+
+pub fn names(tab: BrowserTab) -> List<Text> { tab.texts(css(".story b")) }
+
+// What the panels say, and which of their parts are marked.
+pub fn panels_of(tab: BrowserTab) -> (List<Text>, List<Text>) {
+  marked = css(".chosen, [aria-selected=true], [aria-expanded=false], [aria-pressed=true]")
+  (tab.texts(css(".panel, .heading p, .tag")), tab.texts(marked))
+}
+
+// In a small window, this starts again, and pulls the asteroid into several clumps.
+pub fn tear_it_afresh(tab: BrowserTab) {
+  tab.click("Start again")
+  press(tab, 135, 145)
+  tab.press("f")
+  wait(4s)
+}

@@ -1,5 +1,5 @@
 // Choosing a clump, as the page shows it.
-import test_tabs { BoundingBox, BrowserTab, TestColor, css, wait }
+import test_tabs { BoundingBox, BrowserTab, TestColor, css, open_tab, wait }
 import ../page_tests/tabs {
   begin_pass, open_window, finish_pass, gauge, hard_pull, is_yellow, open_wide, press_keys, prompt,
   shows, skip,
@@ -219,4 +219,24 @@ test "a clump that crashed, and whose last stones joined another, is said to hav
   expect tab.texts(css(".tally tbody tr > *"))[..5] == ["Chicxulub", "0", "50", "117", "0"]
   expect endings(tab)
     == ["Chicxulub partly landed, joined Flint", "Flint escaped", "Jasper escaped"]
+}
+
+test "C, the button and a new pass each clear the choice, and choosing sends no tug" {
+  tab = open_tab("/")
+  for way in ["c", "Tow nearest", "r"] {
+    expect not tab.is_visible("Tow nearest")
+    tab.click(css(".story"))
+    expect tab.is_visible("Tow nearest") and tab.count(css(".chosen, [aria-selected=true]")) == 2
+    expect tab.is_disabled("Let go")
+    if way.size == 1 { tab.press(way) } else { tab.click(way) }
+    expect tab.count(css(".chosen, [aria-selected=true]")) == 0
+  }
+}
+
+test "choosing leaves the autopilot on" {
+  tab = open_tab("/")
+  tab.press("a")
+  tab.click(css(".story"))
+  tab.press("c")
+  expect tab.attribute("Autopilot", "aria-pressed") == "true"
 }

@@ -1,8 +1,13 @@
-// Who gets the keys. These pages have no GPU, so time stands still and a test is quick.
-import test_tabs { BrowserTab, css, open_tab }
+// Who gets the keys, and which of them repeat.
+import test_tabs { BrowserTab, css, open_tab, wait }
+import ../commands
+import ./tabs { gauge, names, open_small, panels_of, press_keys, tear_it_afresh }
 
 with test_tabs
 
+// ## The list and the tree
+
+// A page from open_tab has no GPU, so time stands still and a test is quick.
 test "the keys work as soon as an encounter has been chosen with the mouse" {
   tab = open_tab("/")
   tab.click("Encounter")
@@ -77,12 +82,12 @@ test "after any use of the pointer on the list or the tree, each key works as it
   set_time_limit(720s)
   gesture = Gesture.all[each(0..Gesture.all.size)]
   tab = open_tab("/")
-  for number, command in all {
+  for number, command in commands.all {
     var endings = List<(Text, List<Text>)>()
     for presses_sky in [false, true] {
       // These give X and R something to undo.
       tab.reload()
-      for key in ["a", "p"] { tab.press(key) }
+      press_keys(tab, "a p")
 
       // The focus starts nowhere, on the list or on the tree.
       for _ in 0..number % 3 { tab.press("tab") }
@@ -105,34 +110,77 @@ test "someone who comes by Tab works the list and the tree, whatever the pointer
     press_the_sky(tab)
     tab.press("tab")
     expect tab.is_focused("Encounter")
-    for key in ["home", "down", "down"] { tab.press(key) }
+    press_keys(tab, "home down down")
     expect tab.value("Encounter") == "2"
 
     // The space bar opens the list.
-    for key in ["space", "down", "enter", "down", "p"] { tab.press(key) }
+    press_keys(tab, "space down enter down p")
     expect tab.value("Encounter") == "4"
-    for key in ["tab", "down", "enter", "up", "a"] { tab.press(key) }
+    press_keys(tab, "tab down enter up a")
     expect tab.is_focused(css("[role=tree]")) and tab.texts(css(".tag.chosen")) == ["Chicxulub"]
     expect tab.is_disabled("Let go") and tab.count(css("[aria-pressed=true]")) == 0
   }
 }
 
-test "C, the button and a new pass each clear the choice, and choosing sends no tug" {
-  tab = open_tab("/")
-  for way in ["c", "Tow nearest", "r"] {
-    expect not tab.is_visible("Tow nearest")
-    tab.click(css(".story"))
-    expect tab.is_visible("Tow nearest") and tab.count(css(".chosen, [aria-selected=true]")) == 2
-    expect tab.is_disabled("Let go")
-    if way.size == 1 { tab.press(way) } else { tab.click(way) }
-    expect tab.count(css(".chosen, [aria-selected=true]")) == 0
+test "the arrow keys in the family tree leave the tug alone" {
+  tab = open_small()
+  tab.press_in(css("[role=tree]"), "down")
+  expect tab.is_disabled("Let go")
+}
+
+test "the keys work after the pointer closes or opens a branch" {
+  set_time_limit(720s)
+  tab = open_small()
+  tear_it_afresh(tab)
+  arrow = css("[aria-level='1'] > .tree-arrow")
+  for by_touch in [false, true] {
+    for is_open in [false, true] {
+      if by_touch { tab.tap(arrow) } else { tab.click(arrow) }
+      expect names(tab).has("Flint") == is_open
+      tab.press("p")
+      expect tab.attribute("Pause", "aria-pressed") == "{not is_open}"
+    }
   }
 }
 
-test "choosing leaves the autopilot on" {
-  tab = open_tab("/")
-  tab.press("a")
-  tab.click(css(".story"))
-  tab.press("c")
-  expect tab.attribute("Autopilot", "aria-pressed") == "true"
+test "the keys work when the tally gives the focus back to a list that was only looked at" {
+  set_time_limit(720s)
+  tab = open_small()
+  tab.press("f")
+  tab.click("Encounter")
+  tab.press("escape")
+  wait(14s)
+  tab.click("Next asteroid")
+  tab.press("down")
+  expect tab.is_enabled("Let go") and tab.value("Encounter") == "1"
+}
+
+// ## Holding a key
+
+test "holding P a little too long still pauses" {
+  tab = open_small()
+  tab.key_down("p")
+  tab.key_repeat("p")
+  tab.key_up("p")
+  expect tab.attribute("Pause", "aria-pressed") == "true"
+}
+
+test "a held key only repeats if it moves the tug" {
+  set_time_limit(720s)
+  tab = open_small()
+  for command in commands.all {
+    has_repeated = after_holding(tab, command.keys, 0) != after_holding(tab, command.keys, 9)
+    expect (command.keys, has_repeated) == (command.keys, command.label.starts_with("Move"))
+  }
+}
+
+// What shows once a key has been held in a new pass, for this many repeats.
+fn after_holding(tab: BrowserTab, key: Str, repeats: Int) -> ((List<Text>, List<Text>), F64) {
+  press_keys(tab, "escape x r")
+  tab.key_down(key)
+  wait(2s)
+  for _ in 0..repeats { tab.key_repeat(key) }
+  tab.key_up(key)
+  wait(1s)
+  (panels_of(tab), gauge(tab, "strain"))
 }

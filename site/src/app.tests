@@ -41,76 +41,6 @@ test "the panels count the stones, and list each clump under its parent" {
   expect tab.attribute(css("#fuel"), "value") == "1.00"
 }
 
-test "a tug that's far away isn't blamed for a moon's tide" {
-  set_time_limit(720s)
-  tab = open_page()
-  tab.set_gpu_drawing(false)
-  tab.type("Encounter", "5. String of pearls")
-  press(tab, 700, 350)
-  wait(3s)
-  expect tab.texts(css(".prompt")) == ["180 stones are in danger of hitting."]
-}
-
-// Begins an encounter, and presses these keys before its first step.
-fn open_tow(encounter: Str, keys: Str) -> BrowserTab {
-  tab = open_page()
-  tab.set_gpu_drawing(false)
-  tab.type("Encounter", encounter)
-  tab.focus("Pause")
-  for key in keys.words() { tab.press(key) }
-  tab
-}
-
-test "nobody is told to let go of a heap that a tide is still tearing" {
-  set_time_limit(720s)
-  tab = open_tow("5. String of pearls", "up up up up up right right")
-  wait(11400ms)
-  for _ in 0..32 {
-    wait(100ms)
-    expect not prompt(tab).contains("You can let go")
-  }
-}
-
-const settling = "The pieces are still settling. Watch their paths."
-const may_let_go = "Nothing is on course now. You can let go."
-
-// The last clump leaves the moon's ring at about 12 seconds.
-fn open_tow_through_tide() -> BrowserTab {
-  open_tow("5. String of pearls", "up up left left left left left left")
-}
-
-test "the all-clear comes three seconds after a tide" {
-  set_time_limit(720s)
-  tab = open_tow_through_tide()
-  wait(13s)
-  expect prompt(tab) == settling
-  wait(2500ms)
-  expect prompt(tab) == may_let_go
-}
-
-test "fast forward hurries the wait for the pieces to settle" {
-  set_time_limit(720s)
-  tab = open_tow_through_tide()
-  wait(13s)
-  tab.press("f")
-  expect prompt(tab) == settling
-  wait(600ms)
-  expect prompt(tab) == may_let_go
-}
-
-test "a pause stops the wait for the pieces to settle, and a new pass forgets it" {
-  set_time_limit(720s)
-  tab = open_tow_through_tide()
-  wait(13s)
-  tab.press("p")
-  wait(10s)
-  tab.press("p")
-  wait(1s)
-  expect prompt(tab) == settling
-  tab.press("r")
-  expect prompt(tab) == "Press beside the asteroid to send the tug there."
-}
-
 test "a gentle tow ends in a tally of what missed, and earns three stars" {
   set_time_limit(720s)
   tab = open_page()
@@ -196,39 +126,6 @@ test "the fifth encounter waives staying whole, and its stars outlast a worse pa
   tab.press_in("Pause", "right")
   expect finish_pass(tab) == "Singed, but still here"
   expect tab.texts(css("option"))[4] == "5. String of pearls ★ ★ ★"
-}
-
-test "a path stays orange until it has room to spare, and letting go then drops no stone" {
-  set_time_limit(720s)
-  tab = open_tow("6. Three sisters", "up right right")
-  skip(tab, 8500ms)
-  expect shows(tab, 350, 198, is_orange, reach: 8)
-  expect rows(tab) == ["Chicxulub 180 will graze"]
-    and prompt(tab) == "180 stones are in danger of hitting."
-  tab.set_gpu_drawing(false)
-  wait(300ms)
-  expect prompt(tab) == may_let_go
-  tab.press("x")
-  _ = finish_pass(tab)
-  expect tab.is_visible("180 of 180 stones missed the planet, and 12 of 12 dinosaurs lived.")
-}
-
-test "far from any tide, the all-clear only waits for the margin, and earns three stars" {
-  set_time_limit(720s)
-  tab = open_page()
-  tab.set_gpu_drawing(false)
-  tab.press("r")
-  tab.press("up")
-  var tenths = 0
-  while prompt(tab) != may_let_go {
-    expect prompt(tab) == "180 stones are in danger of hitting."
-    wait(100ms)
-    tenths += 1
-  }
-
-  expect 154 <= tenths <= 156
-  tab.press("x")
-  expect finish_pass(tab) == "Not a scratch" and tab.texts(css(".stars")) == ["★★★"]
 }
 
 test "a stone that comes down after the tally takes back the stars of its pass" {

@@ -1,5 +1,6 @@
 // Steering the tug by the pointer, the keys and the autopilot.
 import test_tabs { css, wait }
+import ../panels/heading { may_let_go }
 import ./tabs { gauge, is_orange, open_small, press, press_keys, rows, shows, skip }
 
 with test_tabs
@@ -15,7 +16,7 @@ test "the keys steer the tug, and the prompt follows what it's doing" {
     and rows(tab) == ["Chicxulub 180 will graze"]
   tab.set_gpu_drawing(false)
   wait(6s)
-  expect tab.is_visible("Nothing is on course now. You can let go.")
+  expect tab.is_visible(may_let_go)
   press_keys(tab, "down ".repeat(6))
   wait(1s)
   expect tab.is_visible("It's coming apart! Back the tug away.")

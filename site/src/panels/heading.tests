@@ -4,8 +4,9 @@ import ../verdict { Verdict }
 import ../world { World }
 import ./lineage
 
-const all_clears = ["Nothing is on course.", "Nothing is on course now. You can let go."]
-const settling = "The pieces are still settling. Watch their paths."
+pub const may_let_go = "Nothing is on course now. You can let go."
+pub const settling = "The pieces are still settling. Watch their paths."
+const all_clears = ["Nothing is on course.", may_let_go]
 
 test "the player is only told to back away a tug that's near some stone" {
   set_time_limit(120s)

@@ -1,13 +1,15 @@
 // That nothing in the panels is cut off.
 import test_tabs { BoundingBox, BrowserTab, css, wait }
-import ../page_tests/tabs { begin_pass, finish_pass, is_inside, open_window, press_keys, shatter }
+import ./tabs { begin_pass, finish_pass, is_inside, names, open_window, press_keys, rows, shatter }
 
 with test_tabs
 
 fn expect_whole_controls(tab: BrowserTab, width: Int, height: Int) {
   (panel, tree) = (tab.bounding_box(css(".console")), tab.bounding_box(css(".family")))
   window = BoundingBox { x: 0, y: 0, width: F64(width), height: F64(height) }
-  expect is_inside(panel, window) and is_inside(tree, window) and not panel.overlaps(tree)
+  expect is_inside(panel, window) and is_inside(tree, window)
+  expect 0 <= panel.x and panel.x + panel.width <= window.width
+  expect tree.x + tree.width < panel.x or tree.y + tree.height < panel.y
   boxes = tab.bounding_boxes(css(".console :is(button, meter)"))
   expect boxes.size == 7 + 3 and not tab.overflows_horizontally(css(".console button"))
   for i, box in boxes {
@@ -16,12 +18,26 @@ fn expect_whole_controls(tab: BrowserTab, width: Int, height: Int) {
   }
 }
 
+// The buttons run in this order with gaps between, and no label takes a second line.
+fn expect_row_of_buttons(tab: BrowserTab, window_height: Int, has_touch: Bool) {
+  panel = tab.bounding_box(css(".console"))
+  too_tall = if has_touch { 40.0 } else { 30.0 }
+  var edge = panel.x
+  for label in ["Let go", "Crack", "Autopilot", "Pause", "Fast forward", "Start again", "Help"] {
+    box = tab.bounding_box(label)
+    expect edge < box.x and box.y + box.height <= F64(window_height) and 24 <= box.height < too_tall
+    edge = box.x + box.width
+  }
+
+  expect edge < panel.x + panel.width
+}
+
 // Of the rows that are drawn, each would fit in the tree, and has all of its words inside it.
 fn expect_whole_rows(tab: BrowserTab) {
   tree = tab.bounding_box(css("[role=tree]"))
-  rows = tab.bounding_boxes(css("[role=treeitem]"))
-  expect rows.all(row => is_inside(BoundingBox { ..row, y: tree.y }, tree))
-  expect tab.bounding_boxes(css(".story > *")).all(words => rows.any(row => is_inside(words, row)))
+  drawn = tab.bounding_boxes(css("[role=treeitem]"))
+  expect drawn.all(row => is_inside(BoundingBox { ..row, y: tree.y }, tree))
+  expect tab.bounding_boxes(css(".story > *")).all(words => drawn.any(row => is_inside(words, row)))
   expect not tab.overflows_horizontally(
     css(".family :is(h2, [role=tree], .tree-text, .story, .news)")
   )
@@ -48,19 +64,21 @@ test "on a phone, a long forecast and a long ending can be read to their ends" {
   wait(20s)
   press_keys(tab, "up{" down".repeat(6)}")
   _ = finish_pass(tab)
-  expect tab.texts(css(".story .news"))[0] == "partly landed, joined Flint"
+  expect rows(tab)[0] == "Chicxulub partly landed, joined Flint"
   expect_whole_rows(tab)
 }
 
 test "from 320 pixels up, with or without touch, the buttons and gauges are whole" {
   set_time_limit(720s)
-  tab = open_window(320, 640, has_touch: each(false, true))
+  has_touch = each(false, true)
+  tab = open_window(320, 640, has_touch)
 
   // The layout changes after 720, and at 1100.
   for width in [320, 330, 345, 360, 390, 480, 720, 721, 740, 767, 800, 1099, 1100, 1920] {
-    for height in [280, 800] {
+    for height in [280, 500, 640, 700, 800] {
       tab.resize(width, height)
       expect_whole_controls(tab, width, height)
+      expect_row_of_buttons(tab, height, has_touch)
     }
   }
 }
@@ -68,12 +86,12 @@ test "from 320 pixels up, with or without touch, the buttons and gauges are whol
 // Only the rows near those in view are drawn, so this scrolls down through them all.
 fn expect_whole_tree(tab: BrowserTab) {
   tab.scroll_by(css("[role=tree]"), 0, -2000)
-  var names = List<Text>()
+  var seen = List<Text>()
   loop {
     wait(200ms)
     expect_whole_rows(tab)
-    if tab.texts(css(".story b")) == names { break }
-    names = tab.texts(css(".story b"))
+    if names(tab) == seen { break }
+    seen = names(tab)
     tab.scroll_by(css("[role=tree]"), 0, 100)
   }
 }

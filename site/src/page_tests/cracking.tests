@@ -1,15 +1,10 @@
-// Cracking a clump, as the page shows it.
-import test_tabs { BrowserTab, TestColor, css, open_tab, wait }
-import ../page_tests/tabs {
-  finish_pass, gauge, hard_pull, open_wide, open_window, prompt, shows, skip,
+// Cracking a clump. The wait for the all-clear that follows is in prompt.tests.
+import test_tabs { BrowserTab, TestColor, css, wait }
+import ./tabs {
+  finish_pass, gauge, hard_pull, open_wide, open_window, press_keys, prompt, rows, shows, skip,
 }
 
 with test_tabs
-
-// Each row's name, stones and forecast.
-fn rows(tab: BrowserTab) -> List<Text> {
-  tab.texts(css(".story :is(b, .stones, .news)")).chunks(3).map(cells => cells.join(" "))
-}
 
 // Only a tug that's resting at its dock fills up.
 fn is_home(tab: BrowserTab) -> Bool { gauge(tab, "fuel") == 1 and tab.is_disabled("Let go") }
@@ -29,7 +24,8 @@ test "B burns half a tank, and sends the halves round the planet for two stars" 
   tab.press("b")
   expect gauge(tab, "fuel") == 0.44 and tab.is_disabled("Let go") and tab.is_disabled("Crack")
   wait(7s)
-  expect rows(tab) == ["Chicxulub 90 will miss", "Flint 90 will miss, via a tide"] and is_home(tab)
+  expect rows(tab) == ["Chicxulub 90 will miss", "Flint 90 at 5 s will miss, via a tide"]
+    and is_home(tab)
   expect tab.texts(css("[aria-level='2'] .story b")) == ["Flint"]
   expect finish_pass(tab) == "A miss, in pieces" and tab.texts(css(".stars")) == ["★★☆"]
   expect tab.is_visible("The tug burned 0.6 of 3 tanks.")
@@ -72,7 +68,7 @@ test "after a late start, a crack earns a star" {
   tab = open_late_start()
   tab.press("b")
   wait(6s)
-  expect rows(tab) == ["Chicxulub 92 hits in 10 s", "Flint 88 will miss"]
+  expect rows(tab) == ["Chicxulub 92 hits in 10 s", "Flint 88 at 22 s will miss"]
   expect finish_pass(tab) == "Singed, but still here" and tab.texts(css(".stars")) == ["★☆☆"]
   expect tab.is_visible("104 of 180 stones missed the planet, and 10 of 12 dinosaurs lived.")
 }
@@ -108,7 +104,7 @@ test "B leaves a tow that's short of fuel, and a kept order, as they are" {
   expect_b_does_nothing(tab)
   expect tab.is_enabled("Let go")
   wait(4s)
-  for key in ["n", "down"] { tab.press(key) }
+  press_keys(tab, "n down")
   wait(1s)
   expect gauge(tab, "fuel").is_near(0.75, 0.03)
   expect_b_does_nothing(tab)
@@ -119,7 +115,7 @@ test "the button cracks the chosen clump and no other, and the choice stays with
   set_time_limit(720s)
   tab = open_wide("1. A new star", hard_pull)
   wait(16s)
-  for key in ["n", "up"] { tab.press(key) }
+  press_keys(tab, "n up")
   wait(4s)
   expect rows(tab)[2].starts_with("Jasper 20 ")
   tab.click("Crack")
@@ -163,81 +159,15 @@ test "a crack lets go even while the pointer is held down" {
   expect gauge(tab, "fuel") < 0.5 and tab.is_disabled("Let go")
 }
 
-const settling = "The pieces are still settling. Watch their paths."
-
-test "a crack that puts half of a safe heap on course is never called clear" {
-  set_time_limit(720s)
-  tab = open_wide("6. Three sisters", "up")
-  wait(11s)
-  tab.press("b")
-  var heard: List<Text> = [prompt(tab)]
-  for _ in 0..30 {
-    wait(100ms)
-    heard.push(prompt(tab))
-  }
-
-  expect heard[5] == settling and heard[15] == settling
-  expect heard[30] == "96 stones are in danger of hitting."
-  expect not heard.any(words => words.starts_with("Nothing is on course"))
-}
-
-test "a refused crack doesn't hold back the all-clear" {
-  set_time_limit(720s)
-  tab = open_wide("6. Three sisters", "up")
-  wait(11s)
-  for key in ["x", "b"] { tab.press(key) }
-  wait(500ms)
-  expect prompt(tab) == "Nothing is on course."
-}
-
-test "the all-clear comes three of the pass's seconds after a crack, and a warning doesn't wait" {
-  set_time_limit(720s)
-  tab = open_wide("1. A new star", "up")
-  wait(5s)
-  tab.press("b")
-  wait(1s)
-  expect prompt(tab) == "180 stones are in danger of hitting."
-  wait(1700ms)
-  expect prompt(tab) == settling
-  tab.press("p")
-  wait(5s)
-  expect prompt(tab) == settling
-  tab.press("p")
-  wait(800ms)
-  expect prompt(tab) == "Nothing is on course."
-  _ = finish_pass(tab)
-  expect tab.is_visible("180 of 180 stones missed the planet, and 12 of 12 dinosaurs lived.")
-}
-
 test "a tap on Crack works on a phone" {
   set_time_limit(720s)
   tab = open_window(390, 800, has_touch: true)
 
   // In a tall window, Left is the side that Up is in a wide one.
-  for key in ["r", "left"] { tab.press(key) }
+  press_keys(tab, "r left")
   wait(3s)
   tab.tap("Crack")
   expect gauge(tab, "fuel") == 0.44 and tab.is_disabled("Let go")
   wait(7s)
   expect rows(tab) == ["Chicxulub 90 will miss", "Flint 90 will miss, via a tide"]
-}
-
-test "every button is whole and in the window, and the console is clear of the tree" {
-  set_time_limit(720s)
-  tab = open_tab("/")
-  for (width, height) in [(320, 640), (390, 800), (721, 500), (1100, 700)] {
-    tab.resize(width, height)
-    (panel, tree) = (tab.bounding_box(css(".console")), tab.bounding_box(css(".family")))
-    expect 0 <= panel.x and panel.x + panel.width <= F64(width)
-    expect tree.x + tree.width < panel.x or tree.y + tree.height < panel.y
-    var edge = panel.x
-    for label in ["Let go", "Crack", "Autopilot", "Pause", "Fast forward", "Start again", "Help"] {
-      box = tab.bounding_box(label)
-      expect edge < box.x and box.y + box.height <= F64(height) and 24 <= box.height < 30
-      expect box.width >= 24 and not tab.overflows_horizontally(label)
-      edge = box.x + box.width
-    }
-
-    expect edge < panel.x + panel.width
-  }
 }

@@ -1,6 +1,6 @@
 import test_tabs { BrowserTab, TestColor, becomes_true, css, open_blank_tab, wait }
 import ./page_tests/tabs {
-  finish_pass, is_orange, press, prompt, rows, shows, skip, tear_it_afresh,
+  fly_a_messy_pass, finish_pass, is_orange, press, prompt, rows, shows, skip,
 }
 
 with test_tabs
@@ -18,29 +18,6 @@ fn open_page(width: Int = 875, height: Int = 500, has_touch: Bool = false) -> Br
   tab
 }
 
-test "the panels count the stones, and list each clump under its parent" {
-  set_time_limit(720s)
-  tab = open_page()
-  expect tab.texts(css(".counts dd")) == ["180", "0", "0"]
-  expect tab.texts(css(".story .news")) == ["hits in 38 s"]
-  tag = tab.bounding_box(css(".tag"))
-  expect (tag.x + tag.width / 2 - 135).abs() < 4 and 220 < tag.y < 235
-
-  press(tab, 135, 145)
-  skip(tab, 26s)
-  expect tab.texts(css(".story b")) == ["Chicxulub", "Flint", "Jasper", "Amber"]
-  expect tab.texts(css("[aria-level='2'] .story b")) == ["Flint", "Jasper", "Amber"]
-  expect tab.texts(css(".story .news")) == ["will miss", "escaped", "will miss", "will miss"]
-
-  // The clumps and the loose stone make the 167 in flight, and Flint's 13 bring that to 180.
-  expect tab.texts(css(".story .stones")) == ["117", "7", "42"]
-  expect tab.is_visible("and 1 loose stone")
-  expect tab.texts(css(".counts dd")) == ["167", "0", "13"]
-
-  // The tug ran dry, and has been home long enough to fill up.
-  expect tab.attribute(css("#fuel"), "value") == "1.00"
-}
-
 test "a gentle tow ends in a tally of what missed, and earns three stars" {
   set_time_limit(720s)
   tab = open_page()
@@ -56,14 +33,6 @@ test "a gentle tow ends in a tally of what missed, and earns three stars" {
   tab.click("Next asteroid")
   expect tab.value("Encounter") == "1"
   expect tab.texts(css("option"))[..2] == ["1. A new star ★ ★ ★", "2. The moon's toll"]
-}
-
-// The moon and the tug between them leave some stones with each of the four fates.
-fn fly_a_messy_pass(tab: BrowserTab) {
-  tab.set_gpu_drawing(false)
-  tab.type("Encounter", "5. String of pearls")
-  tab.click("Fast forward")
-  for _ in 0..5 { tab.press("left") }
 }
 
 fn tally_rows(tab: BrowserTab) -> List<Text> {
@@ -91,28 +60,6 @@ test "a messy pass is tallied stone by stone" {
   expect tab.texts(css(".tally h2, .tally .stars")) == ["Singed, but still here", "★☆☆"]
   expect tab.attribute(css(".stars"), "aria-label") == "1 of 3 stars"
   expect tab.texts(css("option"))[4] == "5. String of pearls ★"
-}
-
-test "the family tree shows a grandchild under its own parent, and when each clump was born" {
-  set_time_limit(720s)
-  tab = open_page()
-  fly_a_messy_pass(tab)
-  wait(5s)
-  expect tab.texts(css(".story b")) == ["Chicxulub", "Flint", "Jasper", "Amber", "Slate"]
-  expect tab.texts(css("[aria-level='2'] .story b")) == ["Flint", "Amber"]
-  expect tab.texts(css("[aria-level='3'] .story b")) == ["Jasper", "Slate"]
-  expect tab.texts(css(".story small")) == ["at 12 s", "at 12 s", "at 15 s", "at 16 s"]
-}
-
-test "a branch that was closed in one pass doesn't hide the clumps of the next" {
-  set_time_limit(720s)
-  tab = open_page()
-  tab.set_gpu_drawing(false)
-  tear_it_afresh(tab)
-  tab.press_in(css("[role=tree]"), "left")
-  expect tab.texts(css(".story b")) == ["Chicxulub"]
-  tear_it_afresh(tab)
-  expect tab.texts(css(".story b")).has("Flint")
 }
 
 test "the fifth encounter waives staying whole, and its stars outlast a worse pass" {

@@ -136,3 +136,15 @@ pub fn tear_it_afresh(tab: BrowserTab) {
   tab.press("f")
   wait(4s)
 }
+
+// The moon and the tug between them leave some stones with each of the four fates.
+pub fn fly_a_messy_pass(tab: BrowserTab) {
+  begin_pass(tab, "5. String of pearls", "f left left left left left")
+}
+
+// The names of the row and the tag that stand out.
+pub fn marked(tab: BrowserTab) -> List<Text> {
+  tab.texts(css(".tag.chosen, [aria-selected=true] b"))
+}
+
+pub fn is_chosen(tab: BrowserTab, name: Str) -> Bool { marked(tab) == [name, name] }

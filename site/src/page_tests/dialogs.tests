@@ -1,6 +1,6 @@
 // How the tally and the help open.
 import test_tabs { BrowserTab, css, wait }
-import ../page_tests/tabs { begin_pass, finish_pass, hard_pull, is_inside, open_window, shatter }
+import ./tabs { begin_pass, finish_pass, hard_pull, is_inside, open_window, rows, shatter }
 
 with test_tabs
 
@@ -52,7 +52,7 @@ test "a tally of 16 rows opens at its verdict, and scrolls to the rest" {
   expect is_in_sight(tab, "Next asteroid") and is_in_sight(tab, css("td, th", text: "Loose"))
 
   // This clump merged with none of its stones landed.
-  expect tab.texts(css(".story")).has("Topaz at 38 s joined Slate")
+  expect rows(tab).has("Topaz at 38 s joined Slate")
 }
 
 // Scrolling up moves nothing, and the last button can be scrolled to.

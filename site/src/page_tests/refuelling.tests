@@ -1,8 +1,7 @@
 // Refuelling, as the page shows it.
 import test_tabs { BrowserTab, TestColor, becomes_true, css, wait }
-import ../page_tests/tabs {
-  finish_pass, gauge, hard_pull, is_yellow, open_wide, press, prompt, shows, skip,
-}
+import ../panels/heading { may_let_go }
+import ./tabs { finish_pass, gauge, hard_pull, is_yellow, open_wide, press, prompt, shows, skip }
 
 with test_tabs
 
@@ -12,7 +11,7 @@ test "a tug that's let go fills up at home, which costs no star" {
   set_time_limit(720s)
   tab = open_wide("1. A new star", "up")
   wait(15s)
-  expect becomes_true(1s, () => prompt(tab) == "Nothing is on course now. You can let go.")
+  expect becomes_true(1s, () => prompt(tab) == may_let_go)
   tab.press("x")
   wait(1s)
   expect gauge(tab, "store") == 2

@@ -1,12 +1,16 @@
 // Where the picture is in the window, above all while a clump is chosen.
 import test_tabs { BoundingBox, BrowserTab, TestColor, css, wait }
-import ./tabs { begin_pass, hard_pull, is_chosen, marked, open_wide, open_window, shows, skip }
+import ./tabs {
+  begin_pass, finish_pass, hard_pull, is_chosen, marked, open_wide, open_window, shows, skip,
+}
 
 with test_tabs
 
+fn tag_of(tab: BrowserTab, name: Str) -> BoundingBox { tab.bounding_box(css(".tag", text: name)) }
+
 // Whether a name tag, and the place above it where its clump is, can be seen.
 fn is_in_the_clear(tab: BrowserTab, name: Str) -> Bool {
-  tag = tab.bounding_box(css(".tag", text: name))
+  tag = tag_of(tab, name)
   is_uncovered(tab, BoundingBox { ..tag, y: tag.y - 30, height: tag.height + 30 })
 }
 
@@ -42,10 +46,9 @@ test "in a pause, the picture only moves for a chosen clump" {
   tab = open_wide("1. A new star", hard_pull)
   wait(20s)
   tab.press("p")
-  hidden = tab.bounding_box(css(".tag", text: "Flint"))
+  hidden = tag_of(tab, "Flint")
   wait(1s)
-  expect tab.bounding_box(css(".tag", text: "Flint")) == hidden
-    and not is_in_the_clear(tab, "Flint")
+  expect tag_of(tab, "Flint") == hidden and not is_in_the_clear(tab, "Flint")
   tab.click(css(".story b", text: "Flint"))
   wait(3s)
   expect is_in_the_clear(tab, "Flint")
@@ -76,10 +79,7 @@ test "on a small phone's side, a choice leaves the planet 45 pixels wide, and th
 }
 
 // The distance between two clumps' tags goes with the picture's scale.
-fn spread(tab: BrowserTab) -> F64 {
-  tab.bounding_box(css(".tag", text: "Flint")).y
-    - tab.bounding_box(css(".tag", text: "Chicxulub")).y
-}
+fn spread(tab: BrowserTab) -> F64 { tag_of(tab, "Flint").y - tag_of(tab, "Chicxulub").y }
 
 test "in a pause, a choice moves a picture that's already small, and doesn't zoom it out" {
   set_time_limit(720s)
@@ -93,6 +93,53 @@ test "in a pause, a choice moves a picture that's already small, and doesn't zoo
   tab.tap(css(".story b", text: "Flint"))
   wait(4s)
   expect is_chosen(tab, "Flint") and spread(tab).is_near(before, 0.1)
-  tag = tab.bounding_box(css(".tag", text: "Flint"))
+  tag = tag_of(tab, "Flint")
   expect is_uncovered(tab, BoundingBox { ..tag, y: tag.y - 12, height: 12 })
+}
+
+test "neither the window nor a choice changes how a pass flies" {
+  set_time_limit(720s)
+  tab = open_wide("1. A new star", hard_pull)
+  if each(false, true) {
+    wait(8s)
+    tab.resize(390, 800)
+    wait(8s)
+    tab.press("n")
+    wait(4s)
+    tab.resize(640, 280)
+    wait(4s)
+    tab.press("c")
+    tab.resize(1280, 720)
+  }
+
+  _ = finish_pass(tab)
+  expect tab.is_visible("113 of 180 stones missed the planet, and 12 of 12 dinosaurs lived.")
+}
+
+test "in a pause, the picture stays where it is when the choice is cleared" {
+  set_time_limit(720s)
+  tab = open_wide("1. A new star", hard_pull)
+  wait(20s)
+  tab.press("p")
+  unchosen = tag_of(tab, "Chicxulub")
+  tab.click(css(".story b", text: "Flint"))
+  wait(3s)
+  tab.press("c")
+  cleared = tag_of(tab, "Chicxulub")
+  wait(3s)
+  expect tag_of(tab, "Chicxulub") == cleared and cleared != unchosen
+}
+
+test "a new pass is framed as the last one was, whatever was chosen or resized since" {
+  set_time_limit(720s)
+  tab = open_wide("1. A new star", "")
+  wait(1s)
+  first = tag_of(tab, "Chicxulub")
+  tab.click(css(".story"))
+  tab.resize(640, 280)
+  wait(4s)
+  tab.resize(1280, 720)
+  tab.press("r")
+  wait(1s)
+  expect tag_of(tab, "Chicxulub") == first
 }

@@ -139,3 +139,23 @@ test "in any window, every row of a long tree can be read, and so can its tally"
   tab.resize(320, 640)
   expect_keys_reach_each_row(tab)
 }
+
+test "a window up to 620 high hides the advice once the tug has burned something" {
+  set_time_limit(720s)
+  tab = open_window(1280, 620)
+  begin_pass(tab, "1. A new star", "up x")
+  advice =
+    "Tow from the side, about one asteroid's width away. A small nudge now is a wide miss later."
+  wait(2s)
+  expect tab.is_visible(advice)
+  tab.press("up")
+  wait(2s)
+  expect not tab.is_visible(advice)
+  for height in [621, 620] {
+    tab.resize(1280, height)
+    expect tab.is_visible(advice) == (height == 621)
+  }
+
+  tab.press("r")
+  expect tab.is_visible(advice)
+}

@@ -1,6 +1,6 @@
 // Pausing, hurrying and restarting a pass.
 import test_tabs { css, wait }
-import ./tabs { open_small, panels_of, rows, tear_it_afresh }
+import ./tabs { open_small, open_wide, panels_of, prompt, rows, tear_it_afresh }
 
 with test_tabs
 
@@ -33,4 +33,15 @@ test "a new pass looks the same, whatever was done in the one before" {
     tear_it_afresh(tab)
     expect panels_of(tab) == expected
   }
+}
+
+test "a new pass is neither paused nor fast, and the autopilot keeps the tug" {
+  set_time_limit(720s)
+  tab = open_wide("1. A new star", "a f")
+  wait(2s)
+  tab.press("p")
+  expect tab.count(css("[aria-pressed=true]")) == 3
+  tab.press("r")
+  expect tab.texts(css("[aria-pressed=true]")) == ["Autopilot"]
+  expect prompt(tab) == "The autopilot has the tug. Press the sky to take over."
 }

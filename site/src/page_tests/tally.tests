@@ -1,6 +1,6 @@
 // The tally at the end of a pass, and what the page does after it.
 import test_tabs { BrowserTab, becomes_true, css, wait }
-import ./tabs { fly_a_messy_pass, open_small, press }
+import ./tabs { fly_a_messy_pass, open_small, open_window, press, prompt }
 
 with test_tabs
 
@@ -61,4 +61,20 @@ test "left alone, the page tallies the disaster, and the autopilot takes over fo
   tab.click("Fast forward")
   wait(31s)
   expect tab.value("Encounter") == "1" and tab.texts(css("option"))[0] == "1. A new star"
+}
+
+test "someone who's only watching can dismiss the tally, and the page then stays as it is" {
+  set_time_limit(720s)
+  tab = open_window(1280, 720)
+  tab.press("f")
+  expect becomes_true(
+    20s,
+    () => tab.is_visible("The autopilot will take the next turn in a moment."),
+  )
+  tab.press("escape")
+  wait(30s)
+  expect tab.count(css(".tally")) == 0 and tab.count(css("[aria-pressed=true]")) == 0
+  expect prompt(tab) == "The pass is over. Start again, or choose another asteroid."
+  tab.press("up")
+  expect tab.is_disabled("Let go")
 }

@@ -62,7 +62,7 @@ test "nobody is told to let go of a heap that a tide is still tearing" {
   }
 }
 
-// The last clump leaves the moon's ring at about 12 seconds.
+// The last clump leaves the moon's tide at about 12 seconds.
 fn open_tow_through_tide() -> BrowserTab {
   open_wide("5. String of pearls", "up up left left left left left left")
 }

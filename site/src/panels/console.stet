@@ -16,7 +16,7 @@ pub view Controls() {
         class="small primary"
         data-tip="Send the tug home"
         data-tip-keys="X"
-        disabled={game.world.flight.station is none}
+        disabled={game.world.flight.order is none}
         on.click={game.recall_tug()}
       >
         "Let go"

@@ -6,7 +6,7 @@ import ../space/flight { Flight }
 
 fn prompt_for(flight: Flight, has_autopilot: Bool) -> Text {
   // There's no all-clear while a clump's path is short of half a unit, nor for three seconds after
-  // one was in a moon's ring or was cracked.
+  // one was in a moon's tide or was cracked.
   claim if result == "Nothing is on course."
       or result == "Nothing is on course now. You can let go." {
     every track in flight.tracks {
@@ -23,7 +23,7 @@ fn prompt_for(flight: Flight, has_autopilot: Bool) -> Text {
     flight.tug.fuel.tank == 0 and flight.tug.fuel.store == 0
   }
 
-  can_let_go = flight.station is not none
+  can_let_go = flight.order is not none
   meets_tide = flight.tracks.any(track => track.clump is not none and track.forecast.meets_tide)
   if flight.is_over {
     "The pass is over. Start again, or choose another asteroid."

@@ -14,7 +14,7 @@ test "the player is only told to back away a tug that's near some stone" {
   height: F32 = each(12.0, 70.0)
   flight.send_tug(flight.tracks[0].bulk.at - vec2(0, height))
   var was_told = false
-  while flight.can_tow() {
+  while flight.takes_orders() {
     for _ in 0..30 { flight.step() }
     if not prompt_for(flight, false).contains("Back the tug away") { continue }
     expect flight.stones.any(stone => (stone.at - flight.tug.at).length() < 20)
@@ -53,8 +53,8 @@ test "the all-clear is never given while the family tree warns of a hit, a graze
   }
 }
 
-// A moon's dashed ring is four times as wide as the moon.
-fn has_clump_in_ring(flight: Flight) -> Bool {
+// A moon's tide reaches to its dashed ring, which is four times as wide as the moon.
+fn has_clump_in_tide(flight: Flight) -> Bool {
   flight.tracks.any(
     track => track.clump is not none
       and flight.moons.any(
@@ -63,23 +63,23 @@ fn has_clump_in_ring(flight: Flight) -> Bool {
   )
 }
 
-test "the all-clear waits just until every clump has been out of the rings for three seconds" {
+test "the all-clear waits just until every clump has been out of the tides for three seconds" {
   set_time_limit(240s)
   var flight = Flight(encounters.all[each(0..encounters.all.size)])
   flight.send_tug(flight.tracks[0].bulk.at + each(vec2(2, -23), vec2(-6, -19), vec2(0, 19)))
-  var was_in_ring = List<Bool>()
+  var was_in_tide = List<Bool>()
   while not flight.is_over {
     flight.step()
-    was_in_ring.push(has_clump_in_ring(flight))
+    was_in_tide.push(has_clump_in_tide(flight))
     prompt = prompt_for(flight, false)
     if prompt != settling and not all_clears.has(prompt) { continue }
 
     // These are this step, and the 180 before it.
-    expect (prompt == settling) == was_in_ring[max(was_in_ring.size - 181, 0)..].has(true)
+    expect (prompt == settling) == was_in_tide[max(was_in_tide.size - 181, 0)..].has(true)
   }
 }
 
-test "wherever a clump is cracked, the all-clear waits just three seconds, as after a ring" {
+test "wherever a clump is cracked, the all-clear waits just three seconds, as after a tide" {
   set_time_limit(240s)
   var flight = Flight(encounters.all[each(0..encounters.all.size)])
   offset = each(vec2(0, -19), vec2(0, 19))
@@ -91,7 +91,7 @@ test "wherever a clump is cracked, the all-clear waits just three seconds, as af
     if flight.steps % 300 == 1 { flight.send_tug(flight.tracks[0].bulk.at + offset) }
     has_cracked = flight.steps % 300 == 0 and flight.crack() is not none
     cracks += Int(has_cracked)
-    was_shaken.push(has_cracked or has_clump_in_ring(flight))
+    was_shaken.push(has_cracked or has_clump_in_tide(flight))
     prompt = prompt_for(flight, false)
     if prompt != settling and not all_clears.has(prompt) { continue }
     expect (prompt == settling) == was_shaken[max(was_shaken.size - 181, 0)..].has(true)

@@ -71,9 +71,9 @@ pub fn add_marks(edit marks: Marks, flight: Flight) {
   }
 }
 
-// Brackets in the tug's own yellow mark its clump. They're dim while it's only an order.
+// Brackets in the tug's own yellow mark its clump. They're dim while its order is only being kept.
 fn add_brackets(edit marks: Marks, flight: Flight) {
-  clump = flight.station?.clump else return
+  clump = flight.order?.clump else return
   bulk = flight.track_of(clump)?.bulk else panic("the tug's clump is in flight")
   color = frame_color * if flight.tow() is none { 0.3 } else { 1.4 }
   for corner in [vec2(-1, -1), vec2(1, -1), vec2(-1, 1), vec2(1, 1)] {

@@ -28,10 +28,10 @@ const refill_a_step = full_tank / 2 / steps_a_second
 
 pub type Event = landed(stone: Stone, body: Body) | escaped(stone: Stone)
 
-// `stones` has only those in flight. With no station, the tug goes back to its dock. One that ran
-// dry does so too, and a station is then an order for when it may leave.
+// `stones` has only those in flight. `order` is where the tug has been sent, whether or not it may
+// go there yet, and `was_tug_sent` is whether it has had any order in this pass.
 // `chosen` is the clump that the player wants to tow, whichever is nearest.
-// `last_in_tide` is the latest step at which a clump's center was inside a moon's ring, and
+// `last_in_tide` is the latest step at which a clump's center was in a moon's tide, and
 // `last_crack` is the latest at which a clump was cracked.
 pub type Flight {
   pub readonly moons: List<Moon>,
@@ -39,7 +39,7 @@ pub type Flight {
   pub readonly census: Census,
   pub readonly tracks: List<Track>,
   pub readonly tug: Tug = Tug {},
-  pub readonly station: Station? = none,
+  pub readonly order: Station? = none,
   pub readonly was_tug_sent: Bool = false,
   pub readonly chosen: ClumpId? = none,
   pub readonly steps: Size = 0,
@@ -52,7 +52,7 @@ pub type Flight {
   claim every stone in @stones { @census.entries[stone.id].fate == :flying }
   // Escaping is no way round the wait for a split.
   claim @census.clumps_escape_whole()
-  claim @station is none or @was_tug_sent
+  claim @order is none or @was_tug_sent
 
 // Whether these stones are in order, and include every one that's in flight.
 spec fn lists_flying(stones: [Stone], census: Census) -> Bool {
@@ -66,9 +66,9 @@ spec fn lists_flying(stones: [Stone], census: Census) -> Bool {
 }
 
 pub fn Flight.new(encounter: Encounter) -> Flight {
-  claim result.last_in_tide == if result.has_clump_in_ring() { some(result.steps) } else { none }
+  claim result.last_in_tide == if result.has_clump_in_tide() { some(result.steps) } else { none }
   claim result.tug.fuel.tank == full_tank and result.tug.fuel.store == 2 * full_tank
-  claim result.chosen is none and result.station is none and result.last_crack is none
+  claim result.chosen is none and result.order is none and result.last_crack is none
 
   stones = encounter.asteroid()
   var flight = Flight { moons: encounter.moons, stones, census: Census(stones.size), tracks: [] }
@@ -117,8 +117,8 @@ pub fn Flight.step(edit self) -> ignorable List<Event> {
     }
   }
 
-  // No step with a clump in a ring goes unnoted, and none is forgotten before the next.
-  claim @last_in_tide == if @has_clump_in_ring() { some(@steps) } else { old @last_in_tide }
+  // No step with a clump in a tide goes unnoted, and none is forgotten before the next.
+  claim @last_in_tide == if @has_clump_in_tide() { some(@steps) } else { old @last_in_tide }
 
   // Nor is a crack forgotten.
   claim @last_crack == old @last_crack
@@ -132,15 +132,15 @@ pub fn Flight.step(edit self) -> ignorable List<Event> {
   // much.
   spec flow = min(full_tank / 120, min(before.store, full_tank - before.tank))
   claim @tug.fuel.store == before.store or @tug.fuel.store == before.store - flow
-  claim if @tug.is_docked() and not old @is_over and (old @station is none or before.is_refilling) {
+  claim if @tug.is_docked() and not old @is_over and (old @order is none or before.is_refilling) {
     @tug.fuel.store == before.store - flow
   }
 
   // Running dry ends a tow, and the tug never goes out without an order.
-  claim if old @station is none or (before.tank > 0 and @tug.fuel.tank == 0) { @station is none }
+  claim if old @order is none or (before.tank > 0 and @tug.fuel.tank == 0) { @order is none }
   claim @was_tug_sent == old @was_tug_sent
 
-  if not @can_tow() { @station = none }
+  if not @takes_orders() { @order = none }
   (goal, drift) = @tug_goal()
   @tug.fly(goal, drift, step_seconds)
   if @tug.rests_at_dock(goal, drift) and not @is_over { @tug.fuel.refill(refill_a_step) }
@@ -149,7 +149,7 @@ pub fn Flight.step(edit self) -> ignorable List<Event> {
   // Running dry ends a tow, so the only order that's kept is one given afterward.
   had_fuel = @tug.fuel.tank > 0
   @move_stones()
-  if had_fuel and @tug.fuel.tank == 0 { @station = none }
+  if had_fuel and @tug.fuel.tank == 0 { @order = none }
 
   var events = @land_stones()
   if @steps % (steps_a_second / surveys_a_second) == 0 or @stones.is_empty() {

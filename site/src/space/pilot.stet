@@ -17,7 +17,7 @@ pub fn steer(edit flight: Flight) {
   // It only gives orders, and never cracks anything.
   claim identical(flight.stones, old flight.stones) and identical(flight.tug, old flight.tug)
 
-  if flight.steps % (steps_a_second / 2) == 0 and flight.can_tow() {
+  if flight.steps % (steps_a_second / 2) == 0 and flight.takes_orders() {
     match choose_station(flight) {
       some(station) => flight.order_tug(station)
       none => flight.recall_tug()
@@ -33,7 +33,7 @@ fn choose_station(flight: Flight) -> Station? {
   bearings = List.filled_by(bearing_count, k => direction(F32(k) * tau / F32(bearing_count)))
 
   // Staying on the same side is worth a little, or the tug would dither between two equal ones.
-  current = flight.station?.bearing else Vec2.zero()
+  current = flight.order?.bearing else Vec2.zero()
   bearing =
     try bearings.min_by(way => kick_needed(almanac, track.bulk, way) - way.dot(current) * 0.1)
   Station { clump: try track.clump, bearing, gap: min(5 + track.bulk.radius, 13) }

@@ -50,10 +50,10 @@ test "the autopilot ignores the choice" {
   for _ in 0..3 * steps_a_second {
     steer(edit plain)
     steer(edit choosy)
-    expect choosy.station == plain.station
+    expect choosy.order == plain.order
     plain.step()
     choosy.step()
   }
 
-  expect choosy.chosen is not none and choosy.station?.clump == choosy.tracks[0].clump
+  expect choosy.chosen is not none and choosy.order?.clump == choosy.tracks[0].clump
 }

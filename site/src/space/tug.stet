@@ -32,7 +32,7 @@ pub fn Tug.pull_at(self, at: Vec2) -> Vec2 {
 
 // Returns the change in a stone's velocity. The stone pulls back just as hard, so the tug burns
 // fuel to hold its place, and its engines waste more the harder they work.
-pub fn Tug.tow(edit self, stone_at: Vec2, seconds: F32) -> Vec2 {
+pub fn Tug.pull_for(edit self, stone_at: Vec2, seconds: F32) -> Vec2 {
   pull = @pull_at(stone_at)
   effort = pull.length()
   tanks = effort * (1 + effort * 0.25) * seconds / tank

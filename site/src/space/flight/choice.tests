@@ -4,7 +4,7 @@ test "a press puts the tug where it was, beside the chosen clump however near an
   for (chosen, towed) in [(some(ClumpId(1)), 1), (none, 0)] {
     flight.choose(chosen)
     flight.send_tug(place)
-    expect flight.station?.clump == towed and (flight.tug_goal().0 - place).length() < 0.001
+    expect flight.order?.clump == towed and (flight.tug_goal().0 - place).length() < 0.001
   }
 }
 
@@ -15,7 +15,7 @@ test "an arrow goes to a safe distance from the chosen clump, unless the tug is 
   small = copy flight.tracks[1].bulk
   for distance in [F32(11), 12] {
     flight.send_tug(flight.place_toward(north) else panic("there are stones"))
-    expect flight.station?.clump == 1
+    expect flight.order?.clump == 1
     expect (flight.tug_goal().0 - small.at - north * (small.radius + distance)).length() < 0.001
   }
 }

@@ -39,7 +39,7 @@ pub fn Flight.crack(edit self) -> ignorable Cut? {
   claim if result is not none {
     2 * (before.tank - @tug.fuel.tank) == full_tank
       and 2 * (@tug.fuel.burned - before.burned) == full_tank
-      and @station is none
+      and @order is none
   }
 
   // Each crack starts the wait for the pieces to settle afresh.
@@ -51,7 +51,7 @@ pub fn Flight.crack(edit self) -> ignorable Cut? {
     ..old self,
     stones: @stones,
     tug: @tug,
-    station: @station,
+    order: @order,
     last_crack: @last_crack,
   })
 
@@ -62,7 +62,7 @@ pub fn Flight.crack(edit self) -> ignorable Cut? {
 
   claim every i, stone in old @stones {
     clump = @census.entries[stone.id].clump()
-    identical(@stones[i], stone) or (clump is not none and clump == old @station?.clump)
+    identical(@stones[i], stone) or (clump is not none and clump == old @order?.clump)
   }
 
   cut = try @cut_in_reach()
@@ -84,7 +84,7 @@ pub fn Flight.crack(edit self) -> ignorable Cut? {
 
 // The tug has half a tank, is towing a clump and not just under orders, and is within 30 units.
 spec fn Flight.may_crack(self) -> Bool {
-  clump = @station?.clump
+  clump = @order?.clump
   members = @stones.filter(stone => @census.entries[stone.id].clump() == clump)
   not @is_over
     and 2 * @tug.fuel.tank >= full_tank

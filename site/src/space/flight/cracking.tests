@@ -82,7 +82,7 @@ test "a clump's last stone isn't pushed, and once it has landed there's nothing 
 test "the piece is named after the usual wait, and can be chosen, towed and cracked in its turn" {
   var flight = ready_to_crack()
   flight.crack()
-  expect flight.tug.fuel.burned == full_tank / 2 and flight.station is none
+  expect flight.tug.fuel.burned == full_tank / 2 and flight.order is none
   flight.run_for(2)
   expect flight.clump_count() == 1
   flight.run_for(3)
@@ -124,7 +124,7 @@ test "exactly half a tank is enough for a crack, and the tug has then run dry" {
   short.tug.fuel.burn(1)
   expect_refusal(short)
   flight.crack()
-  expect flight.tug.fuel.tank == 0 and flight.tug.fuel.is_refilling and flight.station is none
+  expect flight.tug.fuel.tank == 0 and flight.tug.fuel.is_refilling and flight.order is none
 }
 
 test "a kept order isn't enough for a crack, even with the clump beside the dock" {
@@ -132,7 +132,7 @@ test "a kept order isn't enough for a crack, even with the clump beside the dock
   flight.tug.fuel.burn(full_tank)
   flight.send_tug(dock - vec2(20, 30))
   for _ in 0..90 { flight.step() }
-  expect in_tanks(flight.tug.fuel.tank) == 0.75 and flight.station?.clump == 0
+  expect in_tanks(flight.tug.fuel.tank) == 0.75 and flight.order?.clump == 0
   expect (flight.tug.at - flight.tracks[0].bulk.at).length() < 25
   expect_refusal(flight)
 }
@@ -145,7 +145,7 @@ test "a tug that has let go, is on no clump, or whose pass has just ended, can't
   expect_refusal(adrift)
   late.steps = 200 * steps_a_second
   late.finish()
-  expect late.station is not none
+  expect late.order is not none
   expect_refusal(late)
 }
 

@@ -1,4 +1,5 @@
-// The tug's orders: where it's sent, and where that has got to.
+// The tug's orders. With none, it goes back to its dock. One that ran dry does so too, and keeps
+// its order until it may leave. An order that's being carried out is a tow.
 part of flight
 
 const north: Vec2 = vec2(0, -1)
@@ -14,31 +15,35 @@ pub const safe_gap: F32 = 11
 // loose stones are left, a station has no clump, and is measured from the planet's center.
 pub data Station { clump: ClumpId?, bearing: Vec2, gap: F32 }
 
-// Whether the tug can tow, now or once it has refuelled.
-pub fn Flight.can_tow(self) -> Bool { not @tug.fuel.is_spent() and not @is_over }
+// Whether the tug could carry out an order, now or once it has refuelled.
+pub fn Flight.takes_orders(self) -> Bool { not @tug.fuel.is_spent() and not @is_over }
 
-// The station that the tug holds or is flying to, as against one that's kept as an order.
+// The tug's order, unless that's being kept while it refuels.
 pub fn Flight.tow(self) -> Station? {
-  if @tug.fuel.is_refilling { none } else { @station }
+  if @tug.fuel.is_refilling { none } else { @order }
 }
 
 pub fn Flight.order_tug(edit self, station: Station) {
   claim identical(
     self,
-    if old @can_tow() { Flight { ..old self, station, was_tug_sent: true } } else { old self },
+    if old @takes_orders() {
+      Flight { ..old self, order: station, was_tug_sent: true }
+    } else {
+      old self
+    },
   )
 
-  if @can_tow() { (@station, @was_tug_sent) = (station, true) }
+  if @takes_orders() { (@order, @was_tug_sent) = (station, true) }
 }
 
 // Sends the tug to a place, from where it keeps pace with the chosen clump, or else the nearest.
 pub fn Flight.send_tug(edit self, to: Vec2) {
   spec takes_orders = not old @is_over and old @tug.fuel.tank + old @tug.fuel.store > 0
-  claim identical(self, Flight { ..old self, station: @station, was_tug_sent: @was_tug_sent })
-  claim if takes_orders { @station is not none } else { identical(self, old self) }
+  claim identical(self, Flight { ..old self, order: @order, was_tug_sent: @was_tug_sent })
+  claim if takes_orders { @order is not none } else { identical(self, old self) }
 
   // While a clump is chosen, the tug is never sent to another.
-  claim if takes_orders and @chosen is not none { @station?.clump == @chosen }
+  claim if takes_orders and @chosen is not none { @order?.clump == @chosen }
 
   clumps = @tracks.filter(track => track.clump is not none)
   nearest: read Track? = clumps.min_by(track => (to - track.bulk.at).length())
@@ -54,7 +59,7 @@ pub fn Flight.send_tug(edit self, to: Vec2) {
 // Where an arrow sends the tug. That's a little way from its station, unless it has none or another
 // clump is chosen. Then it's a safe distance on that side of the chosen clump, or else the largest.
 pub fn Flight.place_toward(self, way: Vec2) -> Vec2? {
-  if @station is some(station) and (@chosen is none or station.clump == @chosen) {
+  if @order is some(station) and (@chosen is none or station.clump == @chosen) {
     return @place_of(station).0 + way
   }
 
@@ -63,9 +68,9 @@ pub fn Flight.place_toward(self, way: Vec2) -> Vec2? {
 }
 
 pub fn Flight.recall_tug(edit self) {
-  claim identical(self, Flight { ..old self, station: none })
+  claim identical(self, Flight { ..old self, order: none })
 
-  @station = none
+  @order = none
 }
 
 // How far a clump reaches from its center, in one direction. This goes by the spread of all its
@@ -78,7 +83,7 @@ fn Flight.extent(self, track: Track, bearing: Vec2) -> F32 {
 // Where the tug is bound for, and how fast that place is moving.
 pub fn Flight.tug_goal(self) -> (Vec2, Vec2) {
   // One that ran dry is bound for its dock whatever its orders, as is one with none.
-  claim if @tug.fuel.is_refilling or @station is none { identical(result, (dock, Vec2.zero())) }
+  claim if @tug.fuel.is_refilling or @order is none { identical(result, (dock, Vec2.zero())) }
 
   station = @tow() else return (dock, Vec2.zero())
   @place_of(station)

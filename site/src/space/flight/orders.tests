@@ -28,11 +28,11 @@ test "the tug can still be placed when no clump is left" {
 
 test "the tug stays with the clump that swallows the one it's towing" {
   var flight = about_to_merge()
-  station = copy flight.station else panic("the tug was sent")
+  station = copy flight.order else panic("the tug was sent")
   expect station.clump == 1
   for _ in 0..6 { flight.step() }
   expect flight.census.clumps[1].joined == 0
-  expect flight.station == Station { ..station, clump: 0 }
+  expect flight.order == Station { ..station, clump: 0 }
 }
 
 test "the tug goes home if its clump is swallowed by one that escapes at once" {
@@ -40,14 +40,14 @@ test "the tug goes home if its clump is swallowed by one that escapes at once" {
   for edit stone in flight.stones { stone.at.x += 200 }
   for _ in 0..6 { flight.step() }
   expect flight.census.clumps[1].joined == 0 and flight.track_of(0) is none
-  expect flight.station is none
+  expect flight.order is none
 }
 
 test "the tug goes home when its clump escapes, though another is left" {
   var flight = about_to_merge()
   flight.shift_edge(200)
   for _ in 0..6 { flight.step() }
-  expect flight.clump_count() == 1 and flight.station is none
+  expect flight.clump_count() == 1 and flight.order is none
 }
 
 // ## Refuelling
@@ -56,7 +56,7 @@ test "the dock gives half a tank a second, and a tug with no order then stays ho
   var flight = towed_from(9)
   flight.run_dry()
   while not flight.tug.is_docked() {
-    expect flight.tug.fuel.tank == 0 and flight.station is none
+    expect flight.tug.fuel.tank == 0 and flight.order is none
     flight.step()
   }
 
@@ -110,7 +110,7 @@ test "the end of the pass stops the fuel, and a kept order lapses" {
   flight.finish()
   fuel = copy flight.tug.fuel
   flight.run_for(3)
-  expect flight.tug.fuel == fuel and fuel.is_refilling and flight.station is none
+  expect flight.tug.fuel == fuel and fuel.is_refilling and flight.order is none
 }
 
 test "the last order is kept until the tank is full, and is measured from where its clump then is" {
@@ -137,7 +137,7 @@ test "a kept order follows a merge, and lapses when its clump escapes" {
   if escapes { flight.shift_edge(200) }
   for _ in 0..6 { flight.step() }
   expect flight.tug.fuel.is_refilling and flight.tug.is_docked()
-  expect flight.station?.clump == if escapes { none } else { some(ClumpId(0)) }
+  expect flight.order?.clump == if escapes { none } else { some(ClumpId(0)) }
 }
 
 test "a tug leaves with the last of the store, and once that's burned it takes no order" {
@@ -153,7 +153,7 @@ test "a tug leaves with the last of the store, and once that's burned it takes n
   expect flight.tug.fuel.store == 0 and 0.19 < in_tanks(flight.tug.fuel.tank) <= 0.2
   flight.run_dry()
   flight.send_tug(vec2(-60, 0))
-  expect flight.station is none
+  expect flight.order is none
   flight.run_for(3)
   expect flight.tug.is_docked() and flight.tug.fuel.burned == 3 * full_tank
 }

@@ -5,7 +5,7 @@ part of flight
 // and so does its forecast.
 const seconds_to_settle = 3
 
-// Whether a clump was in a moon's ring, or was cracked, too lately for its forecast to be trusted.
+// Whether a clump was in a moon's tide, or was cracked, too lately for its forecast to be trusted.
 pub fn Flight.is_settling(self) -> Bool { @is_recent(@last_in_tide) or @is_recent(@last_crack) }
 
 fn Flight.is_recent(self, upset: Size?) -> Bool {
@@ -19,6 +19,6 @@ fn Flight.note_tide(edit self) {
   }
 }
 
-spec fn Flight.has_clump_in_ring(self) -> Bool {
+spec fn Flight.has_clump_in_tide(self) -> Bool {
   any track in @tracks { track.clump is not none and @sky().is_in_tide(track.bulk.at) }
 }

@@ -8,7 +8,7 @@ fn Flight.move_stones(edit self) {
   now = @sky()
   heap.interact(edit @stones, step_seconds)
   for edit stone in @stones {
-    stone.velocity += now.pull_at(stone.at) * step_seconds + @tug.tow(stone.at, step_seconds)
+    stone.velocity += now.pull_at(stone.at) * step_seconds + @tug.pull_for(stone.at, step_seconds)
     stone.coast(step_seconds)
   }
 
@@ -35,7 +35,7 @@ fn Flight.land_stones(edit self) -> List<Event> {
 // Stones that touch escape together. A clump with a gap in it waits until it has closed or split.
 fn Flight.survey(edit self) -> List<Event> {
   claim @census.surveys_taken == old @census.surveys_taken + 1 and @stones.size <= old @stones.size
-  claim if old @station is none { @station is none }
+  claim if old @order is none { @order is none }
 
   touching = heap.survey(@stones, @census.original)
   @census.regroup(touching)
@@ -69,16 +69,14 @@ fn drop_settled(edit stones: List<Stone>, census: Census) {
 // If the tug's clump has gone, it stays with whichever swallowed it, or else goes home. The choice
 // passes on in the same way, or is cleared.
 fn Flight.follow_clumps(edit self) {
-  claim if old @station is some(before)
-      and before.clump is some(towed)
-      and @track_of(towed) is none {
+  claim if old @order is some(before) and before.clump is some(towed) and @track_of(towed) is none {
     if @census.clumps[towed].joined is some(heir) and @track_of(heir) is not none {
-      identical(@station, some(Station { ..before, clump: heir }))
+      identical(@order, some(Station { ..before, clump: heir }))
     } else {
-      @station is none
+      @order is none
     }
   } else {
-    identical(@station, old @station)
+    identical(@order, old @order)
   }
 
   claim @chosen
@@ -93,13 +91,11 @@ fn Flight.follow_clumps(edit self) {
     }
 
   // The tug is never left keeping pace with nothing.
-  claim if @station is some(station) and station.clump is some(towed) {
-    @track_of(towed) is not none
-  }
+  claim if @order is some(station) and station.clump is some(towed) { @track_of(towed) is not none }
 
   @tracks = tracks.follow(@stones, @census, @moons, @time())
-  if @station is some(station) and station.clump is some(towed) {
-    @station = @carried_on(towed).map(clump => Station { ..station, clump })
+  if @order is some(station) and station.clump is some(towed) {
+    @order = @carried_on(towed).map(clump => Station { ..station, clump })
   }
 
   if @chosen is some(chosen) { @chosen = @carried_on(chosen) }

@@ -15,17 +15,6 @@ part flight/choice, flight/cracking, flight/orders, flight/settling, flight/ston
 pub const steps_a_second = 60
 pub const step_seconds: F32 = 1 / F32(steps_a_second)
 
-// Stones that are caught in orbit might never come down, so a pass is called off after this long.
-table most_seconds(stones_in_flight: Int, is_threatened: Bool) -> Int {
-  0      | _    => 0
-  _      | true => 200
-  1..=30 | _    => 60
-  _      | _    => 100
-}
-
-// The dock gives half a tank a second.
-const refill_a_step = full_tank / 2 / steps_a_second
-
 pub type Event = landed(stone: Stone, body: Body) | escaped(stone: Stone)
 
 // `stones` has only those in flight. `order` is where the tug has been sent, whether or not it may
@@ -140,25 +129,38 @@ pub fn Flight.step(edit self) -> ignorable List<Event> {
   claim if old @order is none or (before.tank > 0 and @tug.fuel.tank == 0) { @order is none }
   claim @was_tug_sent == old @was_tug_sent
 
-  if not @takes_orders() { @order = none }
-  (goal, drift) = @tug_goal()
-  @tug.fly(goal, drift, step_seconds)
-  if @tug.rests_at_dock(goal, drift) and not @is_over { @tug.fuel.refill(refill_a_step) }
+  @fly_tug()
   @steps += 1
-
-  // Running dry ends a tow, so the only order that's kept is one given afterward.
   had_fuel = @tug.fuel.tank > 0
   @move_stones()
-  if had_fuel and @tug.fuel.tank == 0 { @order = none }
+  @drop_lapsed_order(had_fuel)
 
   var events = @land_stones()
-  if @steps % (steps_a_second / surveys_a_second) == 0 or @stones.is_empty() {
+  if @is_survey_due() {
     events += @survey()
-    @is_over = @is_over or @steps >= most_seconds(@stones.size, @threat() > 0) * steps_a_second
+    @end_if_due()
   }
 
   @note_tide()
   events
+}
+
+fn Flight.is_survey_due(self) -> Bool {
+  @steps % (steps_a_second / surveys_a_second) == 0 or @stones.is_empty()
+}
+
+// ## The end of the pass
+
+// Stones that are caught in orbit might never come down, so a pass is called off after this long.
+table most_seconds(stones_in_flight: Int, is_threatened: Bool) -> Int {
+  0      | _    => 0
+  _      | true => 200
+  1..=30 | _    => 60
+  _      | _    => 100
+}
+
+fn Flight.end_if_due(edit self) {
+  @is_over = @is_over or @steps >= most_seconds(@stones.size, @threat() > 0) * steps_a_second
 }
 
 spec fn Flight.is_time_up(self) -> Bool {

@@ -10,6 +10,9 @@ const least_gap: F32 = 3
 // A first arrow sends it this far beyond the farthest stone, where the pull is gentle.
 pub const safe_gap: F32 = 11
 
+// The dock gives half a tank a second.
+const refill_a_step = full_tank / 2 / steps_a_second
+
 // The place that the tug holds: `gap` beyond a clump's edge in the direction `bearing`.
 // If the near stones are drawn toward the tug, it backs away and draws them out farther. When only
 // loose stones are left, a station has no clump, and is measured from the planet's center.
@@ -80,13 +83,28 @@ fn Flight.extent(self, track: Track, bearing: Vec2) -> F32 {
   2 * (spread / F32(track.stone_count)).sqrt()
 }
 
+// ## At each step
+
+// A tug that's resting at its dock takes on fuel there.
+fn Flight.fly_tug(edit self) {
+  (goal, drift) = @tug_goal()
+  @tug.fly(goal, drift, step_seconds)
+  if @tug.rests_at_dock(goal, drift) and not @is_over { @tug.fuel.refill(refill_a_step) }
+}
+
+// Running dry ends a tow, so the only order that's kept is one given afterward. `had_fuel` is from
+// before this step's pull.
+fn Flight.drop_lapsed_order(edit self, had_fuel: Bool) {
+  has_run_dry = had_fuel and @tug.fuel.tank == 0
+  if has_run_dry or not @takes_orders() { @order = none }
+}
+
 // Where the tug is bound for, and how fast that place is moving.
 pub fn Flight.tug_goal(self) -> (Vec2, Vec2) {
   // One that ran dry is bound for its dock whatever its orders, as is one with none.
   claim if @tug.fuel.is_refilling or @order is none { identical(result, (dock, Vec2.zero())) }
 
-  station = @tow() else return (dock, Vec2.zero())
-  @place_of(station)
+  if @takes_orders() and @tow() is some(station) { @place_of(station) } else { (dock, Vec2.zero()) }
 }
 
 // Where a station is now, and how fast it's moving.

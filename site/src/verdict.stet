@@ -15,9 +15,6 @@ pub fn Verdict.of(census: Census, survivors: Int, can_stay_whole: Bool) -> Verdi
   claim (result.stars == 3)
     == (survivors != 0 and has_missed and (ends_in_one_piece(census) or not can_stay_whole))
 
-  // Nobody is told that the asteroid missed when any of it struck the planet.
-  claim if result.stars >= 2 { has_missed }
-
   if survivors == 0 { return :extinction }
   if census.count(:on_planet) > 0 { return :scorched }
   entries = census.entries

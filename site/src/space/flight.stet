@@ -99,13 +99,6 @@ pub fn Flight.step(edit self) -> ignorable List<Event> {
   // The pass ends at the first survey that finds its time up, and no sooner.
   claim @is_over == (old @is_over or @stones.is_empty() or (@steps % 6 == 0 and @is_time_up()))
 
-  // It's never called off early with stones on course for the planet.
-  claim if @is_over and not old @is_over and not @stones.is_empty() and @steps < 200 * 60 {
-    every track in @tracks {
-      track.stone_count == 0 or track.forecast.outlook is not :hits | :grazes
-    }
-  }
-
   // No step with a clump in a tide goes unnoted, and none is forgotten before the next.
   claim @last_in_tide == if @has_clump_in_tide() { some(@steps) } else { old @last_in_tide }
 
@@ -163,6 +156,7 @@ fn Flight.end_if_due(edit self) {
   @is_over = @is_over or @steps >= most_seconds(@stones.size, @threat() > 0) * steps_a_second
 }
 
+// Before 200 seconds, it's never up while any stone is on course for the planet.
 spec fn Flight.is_time_up(self) -> Bool {
   seconds = @steps / 60
   is_clear = every track in @tracks {

@@ -5,7 +5,7 @@ import widgets/shortcuts { Command, Listener }
 import ./game
 import ./panels/family
 
-pub type Order =
+pub type Action =
   | up
   | down
   | left
@@ -20,7 +20,7 @@ pub type Order =
   | restart
   | help
 
-pub const all: List<Command<Order>> = [
+pub const all: List<Command<Action>> = [
   Command { id: :up, label: "Move the tug up", keys: "up" },
   Command { id: :down, label: "Move the tug down", keys: "down" },
   Command { id: :left, label: "Move the tug left", keys: "left" },
@@ -39,9 +39,9 @@ pub const all: List<Command<Order>> = [
 var listener = Listener()
 
 pub fn press(event: KeyEvent) {
-  order = @listener.press(event, all) else return
-  if event.repeat and order is not :up | :down | :left | :right { return }
-  match order {
+  wanted = @listener.press(event, all) else return
+  if event.repeat and wanted is not :up | :down | :left | :right { return }
+  match wanted {
     :up => game.nudge(vec2(0, -1))
     :down => game.nudge(vec2(0, 1))
     :left => game.nudge(vec2(-1, 0))

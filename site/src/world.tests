@@ -18,11 +18,11 @@ test "a crack's flash keeps pace with its clump and then goes, and a refused one
   var world = World(encounters.all[0])
   world.flight.send_tug(world.flight.tracks[0].bulk.at - 15)
   world.crack()
-  expect world.wake.slashes.is_empty()
+  expect world.wake.crack_flashes.is_empty()
   for _ in 0..180 { world.step() }
   world.crack()
   for _ in 0..60 { world.step() }
-  expect (world.wake.slashes[0].cut.bulk.at - world.flight.tracks[0].bulk.at).length() < 0.2
+  expect (world.wake.crack_flashes[0].cut.bulk.at - world.flight.tracks[0].bulk.at).length() < 0.2
   for _ in 0..60 { world.step() }
-  expect world.wake.slashes.is_empty()
+  expect world.wake.crack_flashes.is_empty()
 }

@@ -89,16 +89,16 @@ type Steering = pressing | dragging | keys
 test "however the tug was being steered, the next order for it stands" {
   set_time_limit(720s)
   tab = open_small()
-  for order in ["a", "x"] {
+  for key in ["a", "x"] {
     for steering in Steering.all {
       tab.point_at(css("canvas"), 135, 95)
       if steering == :keys { tab.press("up") } else { tab.pointer_down() }
       wait(200ms)
-      tab.press(order)
+      tab.press(key)
       if steering == :dragging { tab.point_at(css("canvas"), 140, 90) }
       wait(600ms)
-      expect tab.attribute("Autopilot", "aria-pressed") == "{order == "a"}"
-      expect tab.is_disabled("Let go") == (order == "x")
+      expect tab.attribute("Autopilot", "aria-pressed") == "{key == "a"}"
+      expect tab.is_disabled("Let go") == (key == "x")
       if steering != :keys { tab.pointer_up() }
     }
   }

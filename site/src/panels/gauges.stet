@@ -4,7 +4,7 @@ import ../life/herd { head_count }
 import ../rules/fuel { in_tanks, tanks_in_store }
 
 pub view Counts() {
-  live tally = game.world.flight.census.tally()
+  live totals = game.world.flight.census.totals()
 
   <section class="panel counts">
     <h2>
@@ -12,14 +12,14 @@ pub view Counts() {
       <small>"{game.world.herd.survivors()} of {head_count} dinosaurs"</small>
     </h2>
     <div class="shares" aria-hidden="true">
-      <div class="flying" style.flex-grow="{@tally.flying}"></div>
-      <div class="landed" style.flex-grow="{@tally.landed}"></div>
-      <div class="escaped" style.flex-grow="{@tally.escaped}"></div>
+      <div class="flying" style.flex-grow="{@totals.flying}"></div>
+      <div class="landed" style.flex-grow="{@totals.landed}"></div>
+      <div class="escaped" style.flex-grow="{@totals.escaped}"></div>
     </div>
     <dl>
-      <div class="flying"><dt>"in flight"</dt><dd>"{@tally.flying}"</dd></div>
-      <div class="landed"><dt>"landed"</dt><dd>"{@tally.landed}"</dd></div>
-      <div class="escaped"><dt>"escaped"</dt><dd>"{@tally.escaped}"</dd></div>
+      <div class="flying"><dt>"in flight"</dt><dd>"{@totals.flying}"</dd></div>
+      <div class="landed"><dt>"landed"</dt><dd>"{@totals.landed}"</dd></div>
+      <div class="escaped"><dt>"escaped"</dt><dd>"{@totals.escaped}"</dd></div>
     </dl>
   </section>
 }

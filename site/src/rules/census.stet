@@ -19,7 +19,7 @@ pub fn Entry.clump(self) -> ClumpId? {
 // `born` counts surveys. `joined` is the clump that swallowed this one, if any did.
 pub data Clump { parent: ClumpId?, born: Size, joined: ClumpId? = none }
 
-pub data Tally { flying: Int, landed: Int, escaped: Int }
+pub data Totals { flying: Int, landed: Int, escaped: Int }
 
 pub type Census {
   pub readonly original: Size,
@@ -75,22 +75,22 @@ pub fn Census.new(stone_count: Size) -> Census {
 
 pub fn Census.count(self, fate: Fate) -> Int { @entries.count(entry => entry.fate == fate) }
 
-pub fn Census.tally(self) -> Tally {
+pub fn Census.totals(self) -> Totals {
   claim result.flying + result.landed + result.escaped == @original
   claim result.flying == @count(:flying) and result.escaped == @count(:escaped)
 
-  var tally = Tally { flying: 0, landed: 0, escaped: 0 }
+  var totals = Totals { flying: 0, landed: 0, escaped: 0 }
   for counted, entry in @entries {
-    invariant tally.flying + tally.landed + tally.escaped == counted
+    invariant totals.flying + totals.landed + totals.escaped == counted
 
     match entry.fate {
-      :flying => tally.flying += 1
-      :on_planet | :on_moon => tally.landed += 1
-      :escaped => tally.escaped += 1
+      :flying => totals.flying += 1
+      :on_planet | :on_moon => totals.landed += 1
+      :escaped => totals.escaped += 1
     }
   }
 
-  tally
+  totals
 }
 
 pub fn Census.members(self, clump: ClumpId) -> List<Size> {

@@ -79,7 +79,7 @@ test "a stone lands or escapes only once, and leaves its clump" {
   census.settle(2, :escaped)
   census.settle(0, :escaped)
   census.settle(2, :flying)
-  expect census.tally() == Tally { flying: 4, landed: 2, escaped: 1 }
+  expect census.totals() == Totals { flying: 4, landed: 2, escaped: 1 }
   expect census.members(0) == [3, 4, 5, 6]
 }
 
@@ -88,7 +88,7 @@ test "a loose stone or a whole clump can escape, and part of a clump can't" {
   census.see("aaaaabbbbc", times: 21)
   expect not census.release([0, 1, 2, 3]) and census.picture() == "000001111."
   expect census.release([9]) and census.release([5, 6, 7, 8])
-  expect census.tally() == Tally { flying: 5, landed: 0, escaped: 5 }
+  expect census.totals() == Totals { flying: 5, landed: 0, escaped: 5 }
 }
 
 type Letter = u8 where it < 3

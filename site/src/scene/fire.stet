@@ -22,16 +22,16 @@ pub fn add_marks(edit marks: Marks, world: World) {
   }
 
   // When many stones land together, each flash is dimmer, or they would white out the picture.
-  share = 1 / sqrt(F32(world.wake.flashes.size + 1))
-  for flash in world.wake.flashes {
+  share = 1 / sqrt(F32(world.wake.landing_flashes.size + 1))
+  for flash in world.wake.landing_flashes {
     (age, light) = (1 - flash.life, flame * (flash.life.powi(3) * share))
     marks.spots.push(Spot { at: flash.at, radius: 4 + age * 7, color: light * 1.5 })
     marks.rings.push(Ring { at: flash.at, radius: sqrt(age) * 8, color: light * share, width: 2 })
   }
 
-  for slash in world.wake.slashes {
-    (bulk, color) = (slash.cut.bulk, arc * slash.life.powi(2))
-    half = slash.cut.toward.perpendicular() * (bulk.radius + 2)
+  for flash in world.wake.crack_flashes {
+    (bulk, color) = (flash.cut.bulk, arc * flash.life.powi(2))
+    half = flash.cut.toward.perpendicular() * (bulk.radius + 2)
     marks.lines.push(Line { from: bulk.at - half, to: bulk.at + half, color, width: 2 })
     marks.spots.push(Spot { at: bulk.at - half * 1.5, radius: 1.8, color, tail: half * 3 })
   }

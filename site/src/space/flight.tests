@@ -89,8 +89,8 @@ test "whatever the player does, every stone is accounted for" (moves: [(i8, i8);
   for move in moves {
     flight.send_tug(vec2(F32(move.0), F32(move.1)) / 4)
     flight.run_for(1)
-    tally = flight.census.tally()
-    expect flight.stones.size + tally.landed + tally.escaped == 180
+    totals = flight.census.totals()
+    expect flight.stones.size + totals.landed + totals.escaped == 180
     expect flight.tracks.sum(track => Int(track.stone_count)) == flight.stones.size
     expect flight.tug.at.is_finite() and flight.stones.all(stone => stone.at.is_finite())
   }
@@ -110,7 +110,7 @@ test "a stone that's caught in orbit is still in flight when the pass is called 
   var flight = Flight(Encounter { ..head_on, moons: [] })
   flight.stones[0] = Stone { ..flight.stones[0], at: vec2(0, -28), velocity: vec2(1.58, 0) }
   flight.finish()
-  expect flight.census.tally() == census.Tally { flying: 1, landed: 179, escaped: 0 }
+  expect flight.census.totals() == census.Totals { flying: 1, landed: 179, escaped: 0 }
   expect (flight.time() - 60).abs() < 0.2
 }
 

@@ -1,4 +1,5 @@
-// The autopilot. It has only what a player has: the forecasts, and somewhere to put the tug.
+// The autopilot. It goes by the forecasts, and only places the tug or lets go. Unlike a player, it
+// never chooses a clump or cracks one.
 import math { tau }
 import shading { Vec2, direction }
 import ./flight { Flight, Station, steps_a_second }

@@ -9,7 +9,7 @@ const softness: F32 = 2.5
 const top_speed: F32 = 70
 
 // A full tank can change the stones' speeds by about this much, added up over all of them.
-const tank: F32 = 215
+const speed_change_a_tank: F32 = 215
 
 // Where it waits, just over the planet's north pole.
 pub const dock: Vec2 = vec2(0, -planet_radius - 9)
@@ -35,7 +35,7 @@ pub fn Tug.pull_at(self, at: Vec2) -> Vec2 {
 pub fn Tug.pull_for(edit self, stone_at: Vec2, seconds: F32) -> Vec2 {
   pull = @pull_at(stone_at)
   effort = pull.length()
-  tanks = effort * (1 + effort * 0.25) * seconds / tank
+  tanks = effort * (1 + effort * 0.25) * seconds / speed_change_a_tank
   @fuel.burn((tanks * F32(full_tank)).round().to_int() else panic("a pull is finite"))
   pull * seconds
 }

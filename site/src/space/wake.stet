@@ -10,19 +10,19 @@ const departure_seconds: F32 = 12
 
 // Each has a `life` that runs down from 1 to 0.
 pub data Spark { at: Vec2, velocity: Vec2, lifetime: F32, life: F32 = 1 }
-pub data Flash { at: Vec2, life: F32 = 1 }
+pub data LandingFlash { at: Vec2, life: F32 = 1 }
 pub data Departure { stone: Stone, life: F32 = 1 }
-pub data Slash { cut: Cut, life: F32 = 1 }
+pub data CrackFlash { cut: Cut, life: F32 = 1 }
 
 pub data Wake {
   sparks: List<Spark> = [],
-  flashes: List<Flash> = [],
+  landing_flashes: List<LandingFlash> = [],
   departures: List<Departure> = [],
-  slashes: List<Slash> = [],
+  crack_flashes: List<CrackFlash> = [],
 }
 
 pub fn Wake.burst(edit self, stone: Stone, body: Body) {
-  @flashes.push(Flash { at: stone.at })
+  @landing_flashes.push(LandingFlash { at: stone.at })
   up = (stone.at - body.at).normalize_or_zero()
   for k in 0..sparks_a_stone {
     seed = (stone.id * sparks_a_stone + k) * 3
@@ -33,7 +33,7 @@ pub fn Wake.burst(edit self, stone: Stone, body: Body) {
 
 pub fn Wake.see_off(edit self, stone: Stone) { @departures.push(Departure { stone }) }
 
-pub fn Wake.flash_along(edit self, cut: Cut) { @slashes.push(Slash { cut }) }
+pub fn Wake.flash_along(edit self, cut: Cut) { @crack_flashes.push(CrackFlash { cut }) }
 
 pub fn Wake.step(edit self, seconds: F32) {
   for edit spark in @sparks {
@@ -42,19 +42,19 @@ pub fn Wake.step(edit self, seconds: F32) {
     spark.life -= seconds / spark.lifetime
   }
 
-  for edit flash in @flashes { flash.life -= seconds / flash_seconds }
+  for edit flash in @landing_flashes { flash.life -= seconds / flash_seconds }
   for edit departure in @departures {
     departure.stone.coast(seconds)
     departure.life -= seconds / departure_seconds
   }
 
-  for edit slash in @slashes {
-    slash.cut.bulk.at += slash.cut.bulk.velocity * seconds
-    slash.life -= seconds / flash_seconds
+  for edit flash in @crack_flashes {
+    flash.cut.bulk.at += flash.cut.bulk.velocity * seconds
+    flash.life -= seconds / flash_seconds
   }
 
   @sparks.retain(spark => spark.life > 0)
-  @flashes.retain(flash => flash.life > 0)
+  @landing_flashes.retain(flash => flash.life > 0)
   @departures.retain(departure => departure.life > 0)
-  @slashes.retain(slash => slash.life > 0)
+  @crack_flashes.retain(flash => flash.life > 0)
 }

@@ -165,6 +165,6 @@ test "cracks among landing stones keep the heap's momentum, and lose no stone" (
   }
 
   flight.run_for(1)
-  expect flight.stones.size + flight.census.tally().landed + flight.census.tally().escaped == 180
+  expect flight.stones.size + flight.census.totals().landed + flight.census.totals().escaped == 180
   expect flight.stones.all(stone => stone.at.is_finite())
 }

@@ -1,6 +1,6 @@
 // What the prompt says, and above all when it gives the all-clear.
 import test_tabs { BrowserTab, css, wait }
-import ../panels/heading { may_let_go, settling }
+import ../panels/prompts { may_let_go, settling }
 import ./tabs {
   begin_pass, finish_pass, is_orange, open_small, open_wide, press, press_keys, prompt, rows, shows,
   skip,

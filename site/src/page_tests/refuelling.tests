@@ -1,6 +1,6 @@
 // Refuelling, as the page shows it.
 import test_tabs { BrowserTab, TestColor, becomes_true, css, wait }
-import ../panels/heading { may_let_go }
+import ../panels/prompts { may_let_go }
 import ./tabs { finish_pass, gauge, hard_pull, is_yellow, open_wide, press, prompt, shows, skip }
 
 with test_tabs

@@ -1,6 +1,6 @@
 // Steering the tug by the pointer, the keys and the autopilot.
 import test_tabs { css, wait }
-import ../panels/heading { may_let_go }
+import ../panels/prompts { may_let_go }
 import ./tabs { gauge, is_orange, open_small, press, press_keys, rows, shows, skip }
 
 with test_tabs

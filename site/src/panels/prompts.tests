@@ -1,5 +1,6 @@
 import shading { vec2 }
 import ../rules/fuel { full_tank }
+import ../space/encounters
 import ../verdict { Verdict }
 import ../world { World }
 import ./lineage

@@ -1,6 +1,7 @@
 // The page's state, and the ways in which it can change.
 import shading { Vec2 }
 import ./clearing { Area }
+import ./pass { Hold, Pass }
 import ./rules/census { ClumpId }
 import ./scoreboard { Scoreboard }
 import ./space/encounters
@@ -9,18 +10,15 @@ import ./space/pilot
 import ./verdict { Verdict }
 import ./world { World }
 
+// ## The present pass
+
 // The encounter's place in the list of them all.
 pub var encounter = 0
 pub var world = World(encounters.all[0])
-pub var pass_number = 1
-
-pub var has_autopilot = false
-pub var is_paused = false
-pub var is_fast = false
-pub var shows_help = false
+pub var pass = Pass {}
 
 pub live strain = @world.flight.worst_strain()
-pub live can_crack = not @is_paused and @world.flight.cut_in_reach() is not none
+pub live can_crack = not @pass.is_paused and @world.flight.cut_in_reach() is not none
 
 pub live verdict = Verdict.of(
   @world.flight.census,
@@ -28,64 +26,71 @@ pub live verdict = Verdict.of(
   encounters.all[@encounter].can_stay_whole,
 )
 
-// A pass only scores if the player used the tug, without the autopilot's help.
-pub var scores = Scoreboard(encounters.all.size)
-var was_helped = false
-var has_ever_steered = false
-
-// The tally waits for the dust to settle. For someone who's only watching, the page then goes on.
-const seconds_before_tally = 3.0
-const seconds_before_going_on = 13.0
-var seconds_since_end = 0.0
-var is_tally_dismissed = false
-pub live shows_tally = @seconds_since_end >= seconds_before_tally and not @is_tally_dismissed
+// For someone who's only watching, the page goes on from the tally by itself.
+pub live shows_tally = @pass.shows_tally()
 pub live will_go_on = @shows_tally and (@has_autopilot or not @has_ever_steered)
 
-// The pointer that was pressed first, and where it's held, from (0, 0) to (1, 1) across the window.
-data Hold { pointer: Int, at: Vec2 }
-var hold: Hold? = none
+// ## What outlasts a pass
 
-// Steps are all the same length, so a frame usually leaves part of one over for the next.
+pub var pass_number = 1
+pub var scores = Scoreboard(encounters.all.size)
+pub var has_autopilot = false
+pub var shows_help = false
+var has_ever_steered = false
+
+// Steps are all the same length, so a frame usually leaves part of one over for the next. At 60 or
+// 120 frames a second, a start of a quarter keeps the total away from whole numbers, where a slight
+// jitter would give one frame an extra step and the next one too few.
 var steps_owed = 0.25
+
+// ## Time
 
 // A hidden tab gets no frames, so a long gap between two counts as this many seconds.
 const longest_frame = 0.1
 const fast_speed = 4.0
 
-pub fn advance(seconds: F64) {
-  if @hold is some(hold) { point(hold.pointer, hold.at) }
-  if @is_paused or @shows_help {
+pub fn advance(since_last_frame: F64) {
+  seconds = min(since_last_frame, longest_frame)
+  if @pass.hold is some(hold) { point(hold.pointer, hold.at) }
+  if @pass.is_paused or @shows_help {
     // Someone who has paused to aim needs to see the clump that they choose.
-    if @world.flight.chosen is not none {
-      @world.move_camera(F32(min(seconds, longest_frame)), is_paused: true)
-    }
-
+    if @world.flight.chosen is not none { @world.move_camera(F32(seconds), is_paused: true) }
     return
   }
 
-  speed = if @is_fast { fast_speed } else { 1.0 }
-  @steps_owed += min(seconds, longest_frame) * speed * F64(steps_a_second)
+  take_steps(seconds)
+  if @world.flight.is_over {
+    keep_score()
+    wait_at_end(seconds)
+    if @will_go_on and @pass.is_time_to_go_on() { go_on_by_autopilot() }
+  } else if @has_autopilot {
+    @pass.was_helped = true
+  }
+}
+
+fn take_steps(seconds: F64) {
+  speed = if @pass.is_fast { fast_speed } else { 1.0 }
+  @steps_owed += seconds * speed * F64(steps_a_second)
   while @steps_owed >= 1 {
     if @has_autopilot { pilot.steer(edit @world.flight) }
     @world.step()
     @steps_owed -= 1
   }
-
-  if @world.flight.is_over {
-    linger(min(seconds, longest_frame))
-  } else if @has_autopilot {
-    @was_helped = true
-  }
 }
 
-fn linger(seconds: F64) {
-  if not @was_helped and @world.flight.tug.fuel.burned > 0 {
-    @scores.score(@encounter, @verdict.stars)
-  }
+// Stones go on moving after the end, so this is done at every frame.
+fn keep_score() {
+  if @pass.keeps_stars(@world.flight) { @scores.score(@encounter, @verdict.stars) }
+}
 
-  @is_fast = false
-  @seconds_since_end += seconds
-  if not @will_go_on or @seconds_since_end < seconds_before_going_on { return }
+// The end of a pass is always seen at the usual speed.
+fn wait_at_end(seconds: F64) {
+  @pass.is_fast = false
+  @pass.seconds_since_end += seconds
+}
+
+// The autopilot first shows how the same asteroid can be made to miss, and then flies each in turn.
+fn go_on_by_autopilot() {
   if @has_autopilot { begin_next() } else { begin(@encounter) }
   @has_autopilot = true
 }
@@ -101,36 +106,34 @@ pub fn set_layout(panels: [Area], window: Vec2) {
 
 pub fn begin(number: Int) {
   aspect = @world.camera.aspect
-  (@encounter, @world) = (number, World(encounters.all[number]))
-  (@is_paused, @is_fast, @hold) = (false, false, none)
-  (@was_helped, @seconds_since_end, @is_tally_dismissed) = (false, 0.0, false)
+  (@encounter, @world, @pass) = (number, World(encounters.all[number]), Pass {})
   @pass_number += 1
   @scores.begin_pass()
   resize(aspect)
 }
 
 pub fn begin_next() { begin((@encounter + 1) % encounters.all.size) }
-pub fn dismiss_tally() { @is_tally_dismissed = true }
+pub fn dismiss_tally() { @pass.is_tally_dismissed = true }
 
-pub fn toggle_autopilot() { (@has_autopilot, @hold) = (not @has_autopilot, none) }
-pub fn toggle_pause() { @is_paused = not @is_paused }
-pub fn toggle_speed() { @is_fast = not @is_fast }
+pub fn toggle_autopilot() { (@has_autopilot, @pass.hold) = (not @has_autopilot, none) }
+pub fn toggle_pause() { @pass.is_paused = not @pass.is_paused }
+pub fn toggle_speed() { @pass.is_fast = not @pass.is_fast }
 pub fn show_help(is_shown: Bool) { @shows_help = is_shown }
 
 // ## Steering
 
 pub fn point(pointer: Int, in_window: Vec2) {
-  if @hold is some(hold) and hold.pointer != pointer { return }
-  @hold = Hold { pointer, at: in_window }
+  if @pass.hold is some(hold) and hold.pointer != pointer { return }
+  @pass.hold = Hold { pointer, at: in_window }
   send_tug(@world.camera.to_space(in_window))
 }
 
 pub fn drag(pointer: Int, in_window: Vec2) {
-  if @hold?.pointer == pointer { point(pointer, in_window) }
+  if @pass.hold?.pointer == pointer { point(pointer, in_window) }
 }
 
 pub fn lift(pointer: Int) {
-  if @hold?.pointer == pointer { @hold = none }
+  if @pass.hold?.pointer == pointer { @pass.hold = none }
 }
 
 // Moves the tug in a direction across the window.
@@ -141,14 +144,14 @@ pub fn nudge(in_window: Vec2) {
 pub fn choose(clump: ClumpId?) { @world.flight.choose(clump) }
 
 pub fn recall_tug() {
-  (@has_autopilot, @hold) = (false, none)
+  (@has_autopilot, @pass.hold) = (false, none)
   @world.flight.recall_tug()
 }
 
 // A pointer that's still held would send the tug straight back, so its hold ends too.
 pub fn crack() {
   if not @can_crack { return }
-  (@has_autopilot, @has_ever_steered, @hold) = (false, true, none)
+  (@has_autopilot, @has_ever_steered, @pass.hold) = (false, true, none)
   @world.crack()
 }
 

@@ -42,7 +42,7 @@ pub view Controls() {
       <IconButton
         label="Pause"
         keys="P"
-        aria-pressed={game.is_paused}
+        aria-pressed={game.pass.is_paused}
         on.click={game.toggle_pause()}
       >
         <Icon name={icons.pause}/>
@@ -50,7 +50,7 @@ pub view Controls() {
       <IconButton
         label="Fast forward"
         keys="F"
-        aria-pressed={game.is_fast}
+        aria-pressed={game.pass.is_fast}
         on.click={game.toggle_speed()}
       >
         <Icon name={icons.fast_forward}/>

@@ -8,7 +8,7 @@ pub view Heading() {
   <header class="heading">
     <h1>"Nudge the Rubble Pile"</h1>
     <EncounterList/>
-    <p class="advice" class.heeded={game.world.flight.tug.fuel.burned > 0}>
+    <p class="advice" class.heeded={game.world.flight.was_tug_used()}>
       {encounters.all[game.encounter].advice}
     </p>
     <p class="prompt" role="status">{prompt_for(game.world.flight, game.has_autopilot)}</p>

@@ -26,6 +26,10 @@ pub fn Flight.tow(self) -> Station? {
   if @tug.fuel.is_refilling { none } else { @order }
 }
 
+// Whether the tug has pulled or cracked anything in this pass. That's more than `was_tug_sent`,
+// since a tug that's recalled before it leaves its dock burns nothing.
+pub fn Flight.was_tug_used(self) -> Bool { @tug.fuel.burned > 0 }
+
 pub fn Flight.order_tug(edit self, station: Station) {
   claim identical(
     self,

@@ -13,6 +13,9 @@ import ./panels/gauges { Counts }
 import ./panels/heading { Heading }
 import ./panels/tally { Tally }
 import ./scene/picture
+import ./viewport { Viewport }
+
+const panel_selectors = [".heading", ".counts", ".family", ".family > button", ".console"]
 
 var screen: HTMLCanvasElement? = none
 var has_gpu: Bool? = none
@@ -37,19 +40,18 @@ task play {
   loop {
     now = await Window.next_frame()
     graphics.resize_to_display(canvas)
-    if game.world.flight.chosen is not none { measure_layout() }
-    game.advance((now - last_frame) / 1000.0)
-    game.resize(F32(max(canvas.width, 1)) / F32(max(canvas.height, 1)))
+    game.advance((now - last_frame) / 1000.0, measure(canvas))
     picture.draw(canvas, game.world)
     last_frame = now
   }
 }
 
-// The panels change size with the window and with what they say, so they're measured as drawn.
-fn measure_layout() {
-  panels = [".heading", ".counts", ".family", ".family > button", ".console"].filter_map(area_of)
+// The panels change size with the window and with what they say, so they're measured as drawn. That
+// takes time, and only a chosen clump is kept clear of them, so they're otherwise left out.
+fn measure(canvas: HTMLCanvasElement) -> Viewport {
   sky = area_of("canvas") else panic("the page has a canvas")
-  game.set_layout(panels, sky.high)
+  panels = if game.world.flight.chosen is none { [] } else { panel_selectors.filter_map(area_of) }
+  Viewport(sky.high, vec2(F32(canvas.width), F32(canvas.height)), panels)
 }
 
 fn area_of(selector: Str) -> Area? {

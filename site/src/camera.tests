@@ -2,23 +2,29 @@ import ./space/encounters
 import ./space/flight { Flight, step_seconds }
 
 test "a place in the window and a place in space convert both ways" {
-  var camera = Camera([])
-  camera.aspect = each(0.4, 1.0, 2.2)
+  camera = Camera([], each(0.4, 1.0, 2.2))
   expect (camera.to_window(camera.to_space(vec2(0.2, 0.7))) - vec2(0.2, 0.7)).length() < 0.001
   expect camera.to_window(Vec2.zero()) == vec2(0.5, 0.5)
 }
 
 // These are about what the panels leave of a wide window, a phone, and a phone on its side.
-const layouts: List<(F32, F32, Area)> = [
-  (1.78, 720, Area { low: vec2(0.02, 0.18), high: vec2(0.98, 0.57) }),
-  (0.59, 390, Area { low: vec2(0.08, 0.11), high: vec2(0.92, 0.86) }),
-  (2.16, 390, Area { low: vec2(0.46, 0.33), high: vec2(0.96, 0.72) }),
+const layouts: List<Viewport> = [
+  Viewport {
+    aspect: 1.78,
+    short_side: 720,
+    clear: Area { low: vec2(0.02, 0.18), high: vec2(0.98, 0.57) },
+  },
+  Viewport {
+    aspect: 0.59,
+    short_side: 390,
+    clear: Area { low: vec2(0.08, 0.11), high: vec2(0.92, 0.86) },
+  },
+  Viewport {
+    aspect: 2.16,
+    short_side: 390,
+    clear: Area { low: vec2(0.46, 0.33), high: vec2(0.96, 0.72) },
+  },
 ]
-
-fn camera_for(tracks: [Track], layout: Int) -> Camera {
-  (aspect, short_side, clear) = layouts[layout]
-  Camera { ..Camera(tracks), aspect, short_side, clear }
-}
 
 fn Camera.shows_in(self, area: Area, at: Vec2, radius: F32) -> Bool {
   (low, high) = (@to_window(at - radius), @to_window(at + radius))
@@ -26,9 +32,9 @@ fn Camera.shows_in(self, area: Area, at: Vec2, radius: F32) -> Bool {
 }
 
 fn after_three_seconds(layout: Int, at: Vec2) -> Camera {
-  var camera = camera_for([], layout)
+  var camera = Camera([], layouts[layout].aspect)
   for _ in 0..180 {
-    camera.follow([], Bulk { at, velocity: vec2(0, 0), radius: 5 }, step_seconds)
+    camera.follow([], Bulk { at, velocity: vec2(0, 0), radius: 5 }, layouts[layout], step_seconds)
   }
 
   camera
@@ -36,8 +42,9 @@ fn after_three_seconds(layout: Int, at: Vec2) -> Camera {
 
 test "in three seconds, a chosen clump is in the clear with room beside it, as far as the limit" {
   at = vec2(each(-140.0, -60.0, 0.0, 140.0), each(-75.0, 0.0, 30.0, 75.0))
-  camera = after_three_seconds(each(0..3), at)
-  expect camera.shows_in(camera.clear, at, 15)
+  layout = each(0..3)
+  camera = after_three_seconds(layout, at)
+  expect camera.shows_in(layouts[layout].clear, at, 15)
   expect camera.shows_in(whole_window, vec2(0, 0), 35)
 }
 
@@ -59,11 +66,11 @@ test "each piece of a torn asteroid stays in the clear, from three seconds after
       clump = track.clump else continue
       has_had_time = flight.steps >= flight.census.clumps[clump].born * 6 + 180
       is_in_reach = track.bulk.at.x.abs() <= 140 and track.bulk.at.y.abs() <= 75
-      for layout in 0..3 {
-        edit camera = cameras.get_or_insert((clump, layout), camera_for(flight.tracks, layout))
-        camera.follow(flight.tracks, track.bulk, step_seconds)
+      for layout, viewport in layouts {
+        edit camera = cameras.get_or_insert((clump, layout), Camera(flight.tracks, viewport.aspect))
+        camera.follow(flight.tracks, track.bulk, viewport, step_seconds)
         if not has_had_time or not is_in_reach { continue }
-        expect camera.shows_in(camera.clear, track.bulk.at, track.bulk.radius)
+        expect camera.shows_in(viewport.clear, track.bulk.at, track.bulk.radius)
         looks += 1
       }
     }
@@ -75,7 +82,7 @@ test "each piece of a torn asteroid stays in the clear, from three seconds after
 // ## Small windows
 
 // A phone on its side, in pixels. Its sky ends 144 above the bottom.
-data Phone { sky: Vec2, panels: List<Area> }
+data Phone { sky: Vec2, panels: List<Area>, viewport: Viewport }
 
 fn Phone.new(width: F32, height: F32, tree_height: F32) -> Phone {
   (middle, bottom) = (width * 0.6, height - 90)
@@ -86,7 +93,8 @@ fn Phone.new(width: F32, height: F32, tree_height: F32) -> Phone {
     Area { low: vec2(8, top), high: vec2(middle - 16, bottom) },
     Area { low: vec2(8, top - 41), high: vec2(109, top - 5) },
   ]
-  Phone { sky: vec2(width, height - 144), panels }
+  sky = vec2(width, height - 144)
+  Phone { sky, panels, viewport: Viewport(sky, sky, panels) }
 }
 
 // The tree has one row or several. In some of these, no gap has room for a name tag.
@@ -98,15 +106,6 @@ const phones: List<Phone> = [
   Phone(667, 375, 100),
   Phone(568, 255, 78),
 ]
-
-fn Phone.camera(self, tracks: [Track]) -> Camera {
-  Camera {
-    ..Camera(tracks),
-    aspect: @sky.x / @sky.y,
-    short_side: @sky.y,
-    clear: clearing.among(@panels, @sky),
-  }
-}
 
 fn Phone.planet_width(self, camera: Camera) -> F32 {
   (camera.to_window(vec2(15, 0)) - camera.to_window(vec2(-15, 0))).x * @sky.x
@@ -124,18 +123,18 @@ test "whichever piece is chosen on a phone, it's under no panel, and the planet 
   flight.send_tug(flight.tracks[0].bulk.at + vec2(0, 11))
 
   // Each phone has a camera with no choice. A copy of it starts to follow each clump at its birth.
-  var unchosen = phones.map(phone => phone.camera(flight.tracks))
+  var unchosen = phones.map(phone => Camera(flight.tracks, phone.viewport.aspect))
   var cameras = Map<(Int, Int), Camera>(), looks = 0
   while not flight.is_over {
     flight.step()
     for i, phone in phones {
       before = copy unchosen[i]
-      unchosen[i].follow(flight.tracks, none, step_seconds)
+      unchosen[i].follow(flight.tracks, none, phone.viewport, step_seconds)
       least = min(45, phone.planet_width(unchosen[i]))
       for track in flight.tracks {
         clump = track.clump else continue
         edit camera = cameras.get_or_insert((clump, i), before)
-        camera.follow(flight.tracks, track.bulk, step_seconds)
+        camera.follow(flight.tracks, track.bulk, phone.viewport, step_seconds)
         expect phone.planet_width(camera) >= least - 0.001
 
         has_had_time = flight.steps >= flight.census.clumps[clump].born * 6 + 180
@@ -160,10 +159,11 @@ test "the limit leaves a picture alone if its planet is 45 pixels wide without i
     radius: 5,
   }
 
-  var limited = phone.camera([]), unlimited = Camera { ..phone.camera([]), short_side: 10_000 }
+  huge = Viewport { ..phone.viewport, short_side: 10_000 }
+  var limited = Camera([], phone.viewport.aspect), unlimited = Camera([], huge.aspect)
   for _ in 0..600 {
-    limited.follow([], bulk, step_seconds)
-    unlimited.follow([], bulk, step_seconds)
+    limited.follow([], bulk, phone.viewport, step_seconds)
+    unlimited.follow([], bulk, huge, step_seconds)
   }
 
   if phone.planet_width(unlimited) >= 45 {

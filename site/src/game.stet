@@ -1,6 +1,5 @@
 // The page's state, and the ways in which it can change.
 import shading { Vec2 }
-import ./clearing { Area }
 import ./pass { Hold, Pass }
 import ./rules/census { ClumpId }
 import ./scoreboard { Scoreboard }
@@ -8,13 +7,18 @@ import ./space/encounters
 import ./space/flight { steps_a_second }
 import ./space/pilot
 import ./verdict { Verdict }
+import ./viewport { Viewport }
 import ./world { World }
+
+// The name tag is placed before any frame has measured the window, and none does if there's no GPU.
+// Until then, it's taken to have a laptop's shape.
+const unmeasured_aspect: F32 = 1.6
 
 // ## The present pass
 
 // The encounter's place in the list of them all.
 pub var encounter = 0
-pub var world = World(encounters.all[0])
+pub var world = World(encounters.all[0], unmeasured_aspect)
 pub var pass = Pass {}
 
 pub live strain = @world.flight.worst_strain()
@@ -49,16 +53,21 @@ var steps_owed = 0.25
 const longest_frame = 0.1
 const fast_speed = 4.0
 
-pub fn advance(since_last_frame: F64) {
+pub fn advance(since_last_frame: F64, viewport: Viewport) {
   seconds = min(since_last_frame, longest_frame)
   if @pass.hold is some(hold) { point(hold.pointer, hold.at) }
   if @pass.is_paused or @shows_help {
-    // Someone who has paused to aim needs to see the clump that they choose.
-    if @world.flight.chosen is not none { @world.move_camera(F32(seconds), is_paused: true) }
-    return
+    @world.stand_still(viewport, F32(seconds))
+  } else {
+    play(seconds, viewport)
   }
 
-  take_steps(seconds)
+  // This comes last, so that a held pointer is read against the picture that the player saw.
+  @world.camera.fit(viewport)
+}
+
+fn play(seconds: F64, viewport: Viewport) {
+  take_steps(seconds, viewport)
   if @world.flight.is_over {
     keep_score()
     wait_at_end(seconds)
@@ -68,12 +77,12 @@ pub fn advance(since_last_frame: F64) {
   }
 }
 
-fn take_steps(seconds: F64) {
+fn take_steps(seconds: F64, viewport: Viewport) {
   speed = if @pass.is_fast { fast_speed } else { 1.0 }
   @steps_owed += seconds * speed * F64(steps_a_second)
   while @steps_owed >= 1 {
     if @has_autopilot { pilot.steer(edit @world.flight) }
-    @world.step()
+    @world.step(viewport)
     @steps_owed -= 1
   }
 }
@@ -95,21 +104,14 @@ fn go_on_by_autopilot() {
   @has_autopilot = true
 }
 
-// `aspect` is the window's width over its height.
-pub fn resize(aspect: F32) { @world.camera.aspect = aspect }
-
-// The panels and the window's size are in pixels.
-pub fn set_layout(panels: [Area], window: Vec2) {
-  @world.camera.clear = clearing.among(panels, window)
-  @world.camera.short_side = min(window.x, window.y)
-}
+// ## The controls
 
 pub fn begin(number: Int) {
-  aspect = @world.camera.aspect
-  (@encounter, @world, @pass) = (number, World(encounters.all[number]), Pass {})
+  @encounter = number
+  @world = World(encounters.all[number], @world.camera.aspect)
+  @pass = Pass {}
   @pass_number += 1
   @scores.begin_pass()
-  resize(aspect)
 }
 
 pub fn begin_next() { begin((@encounter + 1) % encounters.all.size) }

@@ -6,6 +6,7 @@ import ./space/encounters { Encounter }
 import ./space/flight { Event, Flight, step_seconds }
 import ./space/trails { Trails }
 import ./space/wake { Wake }
+import ./viewport { Viewport }
 
 pub data World {
   flight: Flight,
@@ -16,26 +17,36 @@ pub data World {
   wake: Wake = Wake {},
 }
 
-pub fn World.new(encounter: Encounter) -> World {
+// `aspect` is the picture's width over its height.
+pub fn World.new(encounter: Encounter, aspect: F32) -> World {
   flight = Flight(encounter)
-  World { camera: Camera(flight.tracks), flight, trails: Trails(), land: Land(), herd: Herd() }
+  World {
+    camera: Camera(flight.tracks, aspect),
+    flight,
+    trails: Trails(),
+    land: Land(),
+    herd: Herd(),
+  }
 }
 
-pub fn World.step(edit self) {
+pub fn World.step(edit self, viewport: Viewport) {
   for event in @flight.step() { @witness(event) }
   @wake.step(step_seconds)
   @land.cool(step_seconds)
   @herd.step(Mood.of(@flight), @flight.time(), step_seconds)
   @trails.extend(@flight)
-  @move_camera(step_seconds)
+  @camera.follow(@flight.tracks, @flight.chosen_track()?.bulk, viewport, step_seconds)
 }
 
 pub fn World.crack(edit self) {
   if @flight.crack() is some(cut) { @wake.flash_along(cut) }
 }
 
-pub fn World.move_camera(edit self, seconds: F32, is_paused: Bool = false) {
-  @camera.follow(@flight.tracks, @flight.chosen_track()?.bulk, seconds, is_paused)
+// Someone who has paused to aim needs to see the clump that they choose. Nothing else moves.
+pub fn World.stand_still(edit self, viewport: Viewport, seconds: F32) {
+  if @flight.chosen_track()?.bulk is some(chosen) {
+    @camera.aim(@flight.tracks, chosen, viewport, seconds)
+  }
 }
 
 fn World.witness(edit self, event: Event) {

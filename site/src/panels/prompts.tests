@@ -2,6 +2,7 @@ import shading { vec2 }
 import ../rules/fuel { full_tank }
 import ../space/encounters
 import ../verdict { Verdict }
+import ../viewport { laptop }
 import ../world { World }
 import ./lineage
 
@@ -104,10 +105,10 @@ test "wherever a clump is cracked, the all-clear waits just three seconds, as af
 // The stars for a tow from one side, which lets go as soon as the prompt says that it can.
 fn stars_when_told(number: Int, height: F32) -> Int {
   encounter = encounters.all[number]
-  var world = World(encounter)
+  var world = World(encounter, laptop.aspect)
   world.flight.send_tug(world.flight.tracks[0].bulk.at - vec2(0, height))
   while not world.flight.is_over {
-    world.step()
+    world.step(laptop)
     if all_clears.has(prompt_for(world.flight, false)) { world.flight.recall_tug() }
   }
 

@@ -143,9 +143,25 @@ dialog { border: 1px solid #ffffff26; background: #10102af2; }
 
 /* On a narrow screen the asteroid comes down the middle, so the panels shrink to the two ends. */
 @media (max-width: 720px) {
-  :root { --edge: 0.5rem; }
-  canvas, .tags { height: calc(100% - 144px); }
-  canvas { mask-image: linear-gradient(to top, transparent, black 2.5rem); }
+  :root {
+    --edge: 0.5rem;
+
+    /* The buttons' panel is at the bottom, and is this tall on a touch screen. */
+    --console-height: 4.6rem;
+
+    /* The family tree and the counts stand side by side on top of it, with a gap between. */
+    --above-console: calc(var(--console-height) + 2 * var(--edge));
+
+    /* With rows of this height in all, the tree's panel is about as tall as the counts'. */
+    --most-tree-height: 3.9rem;
+
+    /* The sky starts to fade at about the top of those two, and ends behind them. So these two add
+       up to about --above-console and the counts' height. viewport.tests has --below-sky too. */
+    --below-sky: 144px;
+    --sky-fade: 2.5rem;
+  }
+  canvas, .tags { height: calc(100% - var(--below-sky)); }
+  canvas { mask-image: linear-gradient(to top, transparent, black var(--sky-fade)); }
   .panel { padding: 0.4rem 0.6rem; }
   .heading { right: var(--edge); justify-content: space-between; gap: 0.1rem 0.4rem; }
   .heading h1 { font-size: 1.05rem; }
@@ -154,12 +170,12 @@ dialog { border: 1px solid #ffffff26; background: #10102af2; }
   .console { left: var(--edge); gap: 0.3rem; max-width: none; }
   .dials meter { width: 0; }
   .buttons { gap: 2px; }
-  .counts { top: auto; bottom: 5.6rem; width: 40%; }
+  .counts { top: auto; bottom: var(--above-console); width: 40%; }
   .counts h2 { flex-direction: column; gap: 0; }
   .counts dt { font-size: 0.65rem; }
   .counts dd { font-size: 1rem; }
-  .family { bottom: 5.6rem; width: calc(60% - 3 * var(--edge)); }
-  .family [role="tree"] { max-height: 3.9rem; margin-inline: -0.6rem; font-size: 0.72rem; }
+  .family { bottom: var(--above-console); width: calc(60% - 3 * var(--edge)); }
+  .family [role="tree"] { max-height: var(--most-tree-height); margin-inline: -0.6rem; font-size: 0.72rem; }
   .family .tree-row { --indents: min(var(--depth) / 2, 2); }
   .story small { display: none; }
 }

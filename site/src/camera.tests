@@ -1,5 +1,6 @@
 import ./space/encounters
 import ./space/flight { Flight, step_seconds }
+import ./viewport { below_narrow_sky }
 
 test "a place in the window and a place in space convert both ways" {
   camera = Camera([], each(0.4, 1.0, 2.2))
@@ -81,7 +82,7 @@ test "each piece of a torn asteroid stays in the clear, from three seconds after
 
 // ## Small windows
 
-// A phone on its side, in pixels. Its sky ends 144 above the bottom.
+// A phone on its side, in pixels.
 data Phone { sky: Vec2, panels: List<Area>, viewport: Viewport }
 
 fn Phone.new(width: F32, height: F32, tree_height: F32) -> Phone {
@@ -93,7 +94,7 @@ fn Phone.new(width: F32, height: F32, tree_height: F32) -> Phone {
     Area { low: vec2(8, top), high: vec2(middle - 16, bottom) },
     Area { low: vec2(8, top - 41), high: vec2(109, top - 5) },
   ]
-  sky = vec2(width, height - 144)
+  sky = vec2(width, height - F32(below_narrow_sky))
   Phone { sky, panels, viewport: Viewport(sky, sky, panels) }
 }
 

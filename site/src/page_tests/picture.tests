@@ -1,5 +1,6 @@
 // What the GPU draws: the stones, their paths, the planet and what lives on it.
-import test_tabs { TestColor }
+import test_tabs { TestColor, css }
+import ../viewport { below_narrow_sky }
 import ./tabs { is_orange, is_yellow, open_small, open_window, press, shows, skip }
 
 with test_tabs
@@ -82,8 +83,7 @@ test "a strike flashes, throws sparks, and leaves a burnt planet with bones on i
 
 test "in a tall window, the asteroid comes from the top" {
   set_time_limit(720s)
-
-  // The panels take 144 pixels from the bottom of a narrow window.
-  tab = open_window(500, 875 + 144, is_drawn: true)
+  tab = open_window(500, 875 + below_narrow_sky, is_drawn: true)
+  expect tab.bounding_box(css("canvas")).height == 875
   expect shows(tab, 190, 135, is_sandy) and not shows(tab, 135, 190, is_sandy)
 }

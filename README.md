@@ -1,133 +1,137 @@
 # Nudge the Rubble Pile
 
-An asteroid is heading for a world of dinosaurs. It's only a heap of 180 stones, held together by their own weak gravity. Tow it aside with a small, heavy tug. Pull too hard, or pass too near a moon, and it stretches into a string of clumps, each with a name, a parent and a path of its own.
+This is a game for the browser. An asteroid is heading for a world of dinosaurs, and you tow it aside with a small, heavy tug. The asteroid is only a heap of 180 stones, held together by their own weak gravity. If you pull too hard, or it passes too near a moon, it stretches into a string of clumps that are harder to dodge.
 
-    stet run     # serves it at http://127.0.0.1:8080, for a browser that has WebGPU
-    stet test    # takes about twenty minutes, since the page's tests draw in software
-    stet prove
+## Your first pass
+Start the page, and open http://127.0.0.1:8080 in a browser that has WebGPU. Make the window wider than it is tall.
 
-## Playing
-- **Press or drag** to place the tug, or use the arrow keys. It keeps pace with the nearest clump, or the one that you've chosen, until you **let go** or its tank runs dry. Yellow brackets mark that clump. It doesn't follow loose stones. Stones turn red when they're being pulled off.
-- Each **path** shows where a clump would go if you let go now. Red hits, orange grazes, green misses, and violet ends on a moon or stays in orbit. A clump's path grazes if it doesn't hit, but clears the planet by less than half a unit, which is a thirtieth of the planet's radius. Exactly half a unit is enough, and a loose stone needs no margin. A path treats a clump as one round body, and leaves out the pull of the other clumps, so a narrow miss can still drop stones, and dozens if a tide stretches it.
-- The prompt gives no **all-clear** while a clump's path meets a moon's tide. Nor does it while any clump's center is inside a moon's dashed ring, or for three seconds after the last was, or after a crack, and it then says that the pieces are still settling. Those are the pass's seconds, so a pause stops them and fast forward hurries them.
-- At the end, the page **tallies** what missed. You get one star if any dinosaur lives, two if no stone hits the planet, and three if the asteroid also ends in one piece. That last is waived in the encounter that begins inside a moon's tide. Stars last until the page is reloaded.
-- The tally and the help each **open at their top**, and scroll if the window is short. Enter begins the next asteroid from the tally, and closes the help.
-- From **320 pixels wide** up, with or without a touch screen, every button and gauge is whole, and the buttons' panel is clear of the family tree. A row of the tree takes more lines if its words need them. To leave them room, rows are indented by at most six generations, or four in a window up to 720 pixels wide.
-- There are **six encounters**. If you only watch, the first asteroid hits, and then an **autopilot** flies them all in turn.
-- `?` lists the **keys**. They all work at once after a click or a tap on the list of encounters or the family tree. Those two only keep the keys if you reach them by the keyboard, or while the list is open.
+    stet run
 
-### Refuelling
-- Each pass begins with a full tank, and two more in the dock's **store**. While the tug rests at its dock, fuel flows at half a tank in each of the pass's seconds, until the tank is full, the store is empty or the pass is over. It costs no star, and the tally says how much was burned, to the nearest tenth of a tank.
-- A tug that still has fuel can be sent at any moment. One that **ran dry** goes home, and stays until its tank is full or the store is empty. While stones are in danger, the prompt says that it's refuelling, or that it's out of fuel once the tank and the store are both empty.
-- A press or an arrow during that wait is kept as an **order**, and the tug then leaves for that place beside its clump, wherever the clump has got to. A later order replaces it, and "Let go" cancels it. It follows a merge, or lapses, as a tow does. Without an order, the tug stays home.
-- The autopilot refuels by the same rules, and goes out again if it's needed.
-- The opening prompt never returns in a pass once the tug has been sent.
+1. The first encounter, "A new star", begins at once. The asteroid, Chicxulub, has a red path that ends on the planet.
+2. In the first few seconds, press the **Up** arrow once. The tug flies to a safe distance above the asteroid, and the prompt at the top says "180 stones are in danger of hitting."
+3. Wait while the path turns orange, and then green. After about 16 seconds, the prompt says "Nothing is on course now. You can let go."
+4. Press **X** to let go, and **F** to hurry the rest.
+5. The tally says "Not a scratch", with three stars, and "180 of 180 stones missed the planet, and 12 of 12 dinosaurs lived." Press **Enter** for the next asteroid.
 
-### Choosing a clump
-- **Choose** a clump's row in the family tree, and every press and arrow places the tug beside that clump, however near another is. If the tug isn't already on it, an arrow sends it to the usual safe distance on that side. Choosing alone never moves the tug or changes a kept order, and the autopilot ignores it.
-- `N` chooses the next clump that will hit or graze, going down the whole tree from the chosen row, or from the top, and wrapping round. It opens the branch and scrolls to the row. With no such clump, it does nothing. `C` or **Tow nearest** clears the choice.
-- The choice stays with the name in a split, and passes to the clump that swallows it in a merge. It's cleared when its clump is otherwise gone, by a new pass, and by choosing a gone clump's row.
-- Within three seconds, the picture brings the chosen clump clear of the panels, and keeps it so. It follows as far as it does for any clump: 140 units from the planet along the window's length, and 75 across.
-- A choice never zooms out past where the planet is **45 pixels** wide, nor at all if it would be smaller than that with no choice. Where that leaves too little room, the clump goes in the middle of the best gap between the panels, even if the planet is then hidden.
-
-### Cracking a clump
-- `B` or **Crack** cuts the tug's clump through its center, square to the line from there to the tug, with a flash along the cut. The two sides move apart along that line at 2 units a second, on top of the motion that they had. The lighter side takes more of that, so their common center stays on its course.
-- The piece that comes away is named as in any split, once it has stayed apart for two seconds. It then has its own path and a row under its parent, and can be chosen and towed.
-- Each crack starts the three seconds' wait for the **all-clear** afresh, and one that's refused starts none. Warnings don't wait.
-- A crack burns **half a tank**, and the tug then lets go. It can be done again in the same pass, and the stars are given as ever.
-- The tug must be **within 30 units** of its clump's center, with at least half a tank, and the pass mustn't be paused. A kept order isn't enough. Otherwise the button is disabled, and `B` changes nothing.
-- The autopilot never cracks anything. If you crack while it has the tug, you take over.
+| Key | What it does |
+|-|-|
+| Arrows | They move the tug, as does a press or a drag on the sky. |
+| `X` | It lets go, which sends the tug home. |
+| `B` | It cracks the tug's clump. |
+| `N` | It chooses the next clump in danger. |
+| `C` | It clears the choice, as "Tow nearest" does. |
+| `A` | It turns the autopilot on or off. |
+| `P` | It pauses, or goes on. |
+| `F` | It turns fast forward on or off, which is four times the speed. |
+| `R` | It starts the encounter again. |
+| `?` | It opens the help, which stops time as a pause does. |
+| Enter | It begins the next asteroid from the tally, and closes the help. |
+| Escape | It closes the tally or the help. |
 
 ## The rules
-The owner has settled these, as well as the margin and the wait under "Playing":
-- Stones in orbit cost no star until one comes down during that pass.
-- Stones that land on a moon while still in the clump cost no star.
-- Escape doesn't wait for the outermost moon, so stones can escape inside its orbit.
-- "In orbit" looks only 90 seconds ahead, and a path that misses by way of a tide is green.
-- A pass in which the autopilot had a turn keeps no stars.
+A *pass* is one try at one of the six encounters. Times are the pass's own unless they're by the clock, so a pause stops them and fast forward hurries them. The planet's radius is 15 *units*.
 
-### What's proved
-A pass moves in *steps*, 60 to a second. At every sixth step, a *survey* finds which stones touch, directly or through others. The *census*, in site/src/rules, records each stone's clump and fate from those surveys.
-
-Stones and clumps:
-- Stones in flight, landed and escaped always add up to the original asteroid. A stone that has landed or escaped stays that way, and just those in flight are moved, each once.
-- No stone is in two clumps.
-- While any stone is in flight, no survey is skipped. So 21 of them span two seconds.
-- A split is never early. Two stones in flight are only in different clumps, or one in a clump and the other loose, if they were apart in each of the last 21 surveys.
-- A split is never late. If the stones fall into two sides that touched in none of those surveys, no clump has stones on both.
-- A clump escapes whole, so escaping is no way round the wait for a split.
-- A new clump has at least four stones. Its parent is an older clump that gave it the most of them, where a loose stone counts for the clump that it was last in. Its time of birth is that survey. Neither ever changes.
-- A survey only leaves stones loose in groups of fewer than four, and never a clump's last stones. So a named clump can shrink below four.
-- A clump that loses all its stones to others is recorded as joining the one that got the most. One that's gone never comes back.
-
-Forecasts and the prompt:
-- A path that doesn't hit grazes just when its forecast leaves a clump less than half a unit to spare, or a loose stone less than none.
-- The prompt never gives the all-clear while a forecast hits or grazes, nor while a clump's center is in a moon's tide, nor for three seconds after.
-- Nor does it within three seconds after a crack. A refused crack starts no wait, and a new pass has none left over.
-- A pass ends just at the times given under "Where the brief and the tickets were silent". Before 200 seconds, it's never called off while a forecast hits or grazes.
-- The prompt says "out of fuel" only when the tank and the store are both empty, and gives its opening line only if the tug hasn't been sent.
-
-**It isn't proved that a forecast comes true,** so stones can still hit after an all-clear. A forecast looks only 90 seconds ahead, and takes a clump as one round body. That includes a cracked clump, until its split is declared.
-
-The tug:
-- Fuel in the tank, in the store and burned always adds up to three tanks, and the tank is never overfull.
-- The tank fills only at the dock, and never after the pass is over. A tug that's waiting there gets half a tank a second, while it has room and the store has fuel.
-- Running dry ends a tow. The tug is then bound for its dock, whatever its orders, until its tank is full or the store is empty. It never gives itself an order.
-- Sending the tug leaves it with an order, unless the pass is over or all the fuel is gone. While a clump is chosen, that order is for the chosen clump and no other.
-- Choosing changes nothing in the pass but the choice, and letting go nothing but the order.
-- If the tug's clump has gone when the forecasts are renewed, the tug is sent to the clump that swallowed it if that's still in flight, and otherwise home. A kept order and the choice pass on, or lapse, in the same way.
-- Apart from a pause, a crack is allowed just when the tug is towing a clump, is within 30 units of its center and has half a tank, and the pass isn't over. One that's refused changes no stone, fuel or order.
-- A crack burns exactly half a tank, ends the tow, and starts the wait for the all-clear. It changes nothing else but the velocities of that clump's stones, so it's no way round the wait for a split.
-- The autopilot's orders never push a stone or spend fuel themselves, so it never cracks anything.
-
-The results:
-- Each star is given exactly when "Playing" says, and needs the ones before it. This takes on trust how many dinosaurs lived, and whether the encounter waives staying whole.
-- If a pass's stars change after it ends, the scoreboard keeps the last that it was given. No pass costs the stars of an earlier one.
-- The final tally counts each stone once, under its clump and its fate, and adds up to the original asteroid. "Missed the planet" is all that are neither on it nor in flight. The fuel that was burned is given to the nearest tenth.
-- The list that the family tree is drawn from has every clump, with its true parent, second of birth and number of stones in flight.
-- In that list, a gone clump is said to have landed, wholly or partly, just when the tally counts a stone on the planet or a moon under its name. The rest of its words are only tested.
-
-### What's only tested
-The proofs don't cover the physics, or what the page does with their figures. They cover calls that return, and don't rule out a panic. These are only tested:
-- That 60 steps take a second, and that a survey finds the stones that touch. When a stone lands or escapes, and on what.
-- Which part keeps the name in a split or a merge.
-- That each survey renews the forecast of every clump and loose stone, from its own stones, and how near the planet it passes. That a moon's tide reaches to its dashed ring. That a forecast comes true, in some passes.
-- The physics: a gentle tow keeps the heap whole, a hard pull or a moon tears it, and the tug goes where it's sent. Each encounter is a disaster if it's left alone, the autopilot can win each, and a player who lets go when told can get three stars in each.
-- How much fuel a pull burns, and that a tug which is passing through its dock takes none. That a press or an arrow replaces the earlier order, picks the nearest clump if none is chosen, and puts the tug at that place. That the autopilot refuels, and ignores the choice.
-- Where a clump's center is, where a crack cuts, and that its sides part at 2 units a second about a center that keeps its course. That a pause refuses a crack, and that only one that's allowed takes over from the autopilot.
-- Which clump `N` chooses, and that the picture keeps a chosen clump clear of the panels, within the limit on zooming out.
-- Which dinosaurs die, which encounter has the waiver, and which passes and verdicts reach the scoreboard.
-- The keys, the pointer and touch, and the rest of the prompt's advice, including that the all-clear waits while a path meets a tide, and that it does come. No test can click inside the open list of encounters, so they send the events of that click.
-- That the tally and the help open at their tops, and that no button, gauge or row is cut off. Those are measured in Chromium, in windows from 320 pixels wide up, and with a tree of three generations.
-- What the page shows. Its tests read the panels, including a tally with all four fates and a tree with grandchildren. They look in the picture for the stones, tug, dock, brackets, a crack's flash, paths, trails, planet, moon, trees, dinosaurs, fire and bones. They use a software GPU, and the page hasn't been tried on a real one.
-
-## Where the brief and the tickets were silent
-- The largest part of a split keeps the name, however small it is. Its size includes any other stones that it joins in that same survey. Each other part becomes a new clump if it has four stones or more, and otherwise loose stones, which are in no clump. Four loose stones that gather make a new clump too.
-- Clumps that touch merge at once, under the name of the largest. A swallowed clump's row says "joined Flint", or "partly landed, joined Flint" if the tally counts a landed stone under its own name.
-- The asteroid ends in one piece if every stone is in the same clump, or was when it landed or escaped. Pieces that fall back together count, under any name.
-- The best stars for an encounter are kept only from passes in which you used the tug, and the autopilot had no turn.
-- A stone on a moon counts as landed, and as having missed the planet.
-- Stones have escaped once they're well clear and leaving at escape speed, or very far away. A clump with a gap in it first waits until the gap has closed or become a split. Those caught in orbit stay in flight.
-- A pass ends when no stone is in flight, or after 200 seconds. If nothing is forecast to hit or graze, it's called off after 100, or after 60 with at most 30 stones left. A forecast looks 90 seconds ahead. Any stones that are left go on moving, and the tally and the pass's stars follow them until another pass begins.
-- A tug rests at its dock when it's there and bound for nowhere else, so one that flies through takes no fuel.
-- An arrow moves a kept order a little, as it moves a tow. A pointer that's still held when the tank runs dry gives an order too, and so does the autopilot. A kept order's brackets are dim.
-- The picture moves to a chosen clump during a pause too, so that you can stop and aim. Up to the limit of 45 pixels, it zooms out if that's needed to keep the planet in sight as well. Where no gap has room for a name tag, it doesn't zoom out to fit one. The heading counts as a panel, and the tally doesn't.
-- A crack's 2 units a second is the speed between its sides, and not of each. Until the split is declared they're still one clump, and the path and the prompt's warnings go by their common center. A side with fewer than four stones comes away as loose stones, and cracking a clump of one stone burns the fuel and pushes nothing.
-- A crack ends the hold of a pointer that's still down, as "Let go" does. There's none while the help is open, or once the pass is over. One that takes the last of the tank leaves the tug dry.
+### Stones and clumps
+- Each stone is in flight, has landed on the planet or a moon, or has escaped, and those always add up to the original asteroid. A stone in flight is in one clump, or else is loose.
+- A clump splits when its parts have stayed apart for two seconds. The largest part keeps the name, however small it is, and its size includes any stones that it joins at that moment. Each other part becomes a new clump if it has at least four stones, and otherwise comes loose. Four loose stones that gather make a new clump too.
+- A new clump's parent is the older clump that gave it the most stones, where a loose stone counts for the clump that it was last in.
+- Clumps that touch merge at once, under the name of the largest. A clump that's gone never comes back.
+- Stones escape once they're well clear and leaving at escape speed, or are very far away, even if that's inside a moon's orbit. A clump escapes whole, so one with a gap first waits until that has closed or become a split. Stones that are caught in orbit stay in flight.
+- The family tree lists each clump under its parent, with its stones, its time of birth, and its forecast or what became of it. A swallowed clump's row says "joined Flint", or "partly landed, joined Flint" if the tally counts a landed stone under its own name.
+- Stones turn red while they're being pulled off. A moon's *tide* reaches to its dashed ring.
 - The physics is tuned for play. Moons are very dense, near stones pull on each other harder than points would, and the tug has no pull at its dock and collides with nothing.
 
-## The code
-It's all in site/src.
+### Paths and the all-clear
+- Each path shows where a clump would go in the next 90 seconds if you let go now. Red hits, orange grazes, and green misses, even by way of a tide. Violet ends on a moon, or is still in orbit after that time.
+- A clump grazes if it doesn't hit, but clears the planet by less than half a unit. Exactly half a unit is enough, and a loose stone needs no margin. Stones that will hit or graze are *in danger*.
+- A path takes a clump as one round body, even a cracked one that hasn't yet split, and leaves out the pull of the others. So a narrow miss can still drop stones, and dozens if a tide stretches it.
+- The *all-clear* is the prompt "Nothing is on course.", which adds "You can let go" if the tug has an order. It's never given while stones are in danger, or while a clump's path meets a tide. It also waits while any clump's center is in a tide, for three seconds after that, and for three seconds after each crack. The prompt then says that the pieces are still settling. Warnings never wait.
 
-| | |
+### Towing
+- A press or an arrow gives the tug an *order*, which is a place beside the chosen clump, or else the nearest. The tug keeps pace with that clump until you let go or its tank runs dry, and yellow brackets mark it. It never follows loose stones.
+- A first arrow sends the tug to a safe distance on that side, as does one for a chosen clump that it isn't on yet. Each further arrow moves the order a little.
+- If the tug's clump is swallowed, the order passes to the one that swallowed it. If it's otherwise gone, the order lapses. With no order, the tug goes home to its dock and stays there. Letting go ends the order even if a pointer is still held.
+- The opening prompt never returns in a pass once the tug has been sent.
+
+### Fuel
+- Each pass begins with a full tank, and two more in the dock's store. While the tug rests at its dock, it gets half a tank a second, until the tank is full, the store is empty or the pass is over. A tug that only flies through takes none.
+- A tug that has fuel can be sent at any moment. One that runs dry goes home, and stays until its tank is full or the store is empty. While stones are in danger, the prompt says that it's refuelling, or that it's out of fuel once the tank and the store are both empty.
+- An order that's given during that wait is kept, with dim brackets. That includes one from the autopilot, or from a pointer that's still held. It can be moved, replaced or let go as any order can, and the tug then leaves for that place beside its clump, wherever the clump has got to.
+
+### Choosing a clump
+- Click a clump's row in the family tree to choose it. Choosing never moves the tug or changes its order.
+- `N` chooses the next clump in danger, going down the whole tree from the chosen row, or from the top, and wrapping round. It opens the branch and scrolls to the row. With no such clump, it does nothing.
+- The choice stays with the name in a split, and passes on or lapses as an order does. Clicking a gone clump's row clears it.
+- Within three seconds, the picture brings the chosen clump clear of the panels, and keeps it so. The heading counts as a panel, and the tally doesn't. This is the only time that the picture moves in a pause. It follows any clump as far as 140 units from the planet along the window's length, and 75 across.
+- The picture zooms out if it has to, to keep the planet in sight as well. But a choice never makes the planet less than 45 pixels wide, or any smaller if it would be under that anyway, and never zooms out for a name tag that no gap has room for. Where room is short, the clump goes in the middle of the best gap between the panels, even if the planet is then hidden.
+
+### Cracking a clump
+- A crack cuts the tug's clump through its center, square to the line from there to the tug, with a flash along the cut. The sides part along that line at 2 units a second between them, on top of the motion that they had. The lighter side takes more of that, so their common center keeps its course. They then split as any parts do, and a clump of one stone isn't pushed at all.
+- It always burns half a tank, which may leave the tug dry. The tug then lets go. You can crack again in the same pass.
+- The tug has to be towing, within 30 units of its clump's center, with at least half a tank, so a kept order isn't enough. There's no crack in a pause, while the help is open, or once the pass is over. When a crack isn't allowed, the button is disabled and `B` changes nothing.
+
+### The autopilot
+- The autopilot tows and refuels by the same rules as you, and goes out again if it's needed. It ignores your choice, and never cracks anything. If you send the tug, let go or crack, you take over.
+- If the autopilot is on, or you've never steered, it takes the next turn once the tally has been open for ten seconds by the clock, unless you close that first. So if you only watch, the first asteroid hits, and the autopilot then flies all six in turn.
+
+### The end of a pass
+- A pass ends when no stone is in flight, or after 200 seconds. If no stone is in danger, it's called off after 100, or after 60 with at most 30 stones left. Fast forward then stops, the tug takes no more orders, and the tally comes three seconds later by the clock.
+- The tally gives what became of each clump's stones, and the fuel that was burned, to the nearest tenth of a tank. A stone has missed the planet if it escaped or is on a moon. Any stones that are left go on moving, and the tally and the stars follow them until another pass begins.
+- You get one star if any dinosaur lives, two if also no stone hits the planet, and three if the asteroid also ends in one piece. That last is waived in "String of pearls", which begins inside a tide. Nothing else costs a star, such as refuelling, a crack, or stones that are still in orbit.
+- The asteroid ends in one piece if every stone is in the same clump, or was when it landed or escaped. So stones that land on a moon from the clump count, and so do pieces that fall back together, under any name.
+- The list of encounters shows your best stars for each, until the page is reloaded. A pass only counts if the tug burned some fuel, however little, and the autopilot had no turn.
+- A new pass is neither paused nor fast, and has no order, choice or wait left over. The autopilot stays as it was. After the sixth encounter comes the first.
+
+### The window
+- In a tall window, the asteroid comes from the top.
+- From 320 pixels wide up, with or without a touch screen, every button and gauge is whole, and the buttons' panel is clear of the family tree. A row of the tree takes more lines if its words need them. Rows are indented by at most six generations, or four in a window up to 720 pixels wide.
+- The encounter's advice is hidden in a window up to 720 pixels wide. In one up to 620 high, it's hidden once the tug has burned some fuel.
+- The tally and the help each open at their top, and scroll if the window is short.
+- The keys work at once after a click or a tap on the list of encounters or the family tree. Those two only keep the keys if you reach them by the keyboard, or while the list is open.
+
+## What's proved, and what's only tested
+    stet prove
+    stet test    # takes about twenty minutes, most of it in the tests that open the page
+
+A pass moves in *steps*, 60 to a second. At every sixth step, a *survey* finds which stones touch, directly or through others, and the *census* records each stone's clump and fate. The proofs cover calls that return, and don't rule out a panic. They don't cover the physics, or what the page does with their figures.
+
+**It isn't proved that a forecast comes true,** so stones can still hit after an all-clear.
+
+### Proved
+- **Stones.** They always add up, and none is in two clumps. One that has landed or escaped stays that way, and just those in flight are moved, each once.
+- **Splits.** No survey is skipped while a stone is in flight, so 21 span two seconds. Two stones in flight only part company if they were apart in each of the last 21, and no clump has stones on two sides that touched in none of them. Neither escaping nor a crack is a way round that wait.
+- **Ancestry.** A new clump has at least four stones, and a true parent and time of birth that never change. Stones only come loose in groups of fewer than four, and never as a clump's last. A swallowed clump has joined the one that got most of its stones, and never comes back.
+- **The prompt.** A path grazes just when its forecast is short of the margin. There's no all-clear while stones are in danger, or during the wait for a tide or a crack. It only says "out of fuel" if all the fuel is gone, and only gives its opening line if the tug hasn't been sent.
+- **Orders.** Sending the tug gives it an order unless the pass is over or all the fuel is gone, and that's for the chosen clump if there is one. It never gives itself one. Choosing changes only the choice, letting go changes only the order, and both pass on or lapse by their rule when the forecasts are renewed. The autopilot never cracks anything.
+- **Fuel.** It always adds up to three tanks, and the tank is never overfull. That fills only at the dock before the pass is over, and at the full rate for a tug that's waiting there. Running dry ends a tow, and the tug is bound for its dock until its wait is over.
+- **Cracks.** Apart from a pause or the help, one is allowed just when its rule says, and a refused one changes nothing. Each burns exactly half a tank, ends the tow and starts the wait for the all-clear, which no new pass inherits. It changes nothing else but the velocities of that clump's stones.
+- **The end.** A pass ends just at the times given. Each star is given exactly by its rule, taking on trust the count of dinosaurs and the waiver. The scoreboard keeps the last stars that it's given for a pass, and no pass costs those of an earlier one.
+- **The figures.** The tally counts each stone once, under its clump and its fate, and has the right misses and fuel. The list behind the family tree has every clump, with its true parent, second of birth and stones in flight. It says that a gone clump landed, wholly or partly, just when the tally does.
+
+### Only tested
+- **The physics.** Tests check that 60 steps take a second, which stones touch, and when and where one lands or escapes. A gentle tow keeps the heap whole, and a hard pull or a moon tears it. Each encounter is a disaster if it's left alone, and both the autopilot and a player who lets go when told can win it.
+- **Clumps and forecasts.** Tests check which part keeps the name, how far a tide reaches, and that each survey renews every forecast from its own stones. They check how near a path passes, and that some forecasts come true.
+- **The tug.** Tests check where an order puts it, which clump is nearest, how much a pull burns, flying through the dock, and the rest of the autopilot's rules.
+- **Cracks.** Tests check a clump's center, the cut and how the sides part. They check that a pause or the help refuses one, and when one takes over from the autopilot.
+- **The results.** Tests check which dinosaurs die, which encounter has the waiver, which passes and verdicts reach the scoreboard, and what a new pass keeps.
+- **The controls.** Tests cover the first pass above, the keys, the pointer, touch and `N`. They cover the rest of the prompt, including that the all-clear waits while a path meets a tide, and that it does come. No test can click inside the open list of encounters, so they send the events of that click.
+- **What the page shows.** Tests read the panels, look for each kind of thing in the picture, and check where a chosen clump is put. They measure the layout in Chromium, with a tree of three generations. They use a software GPU, and the page hasn't been tried on a real one.
+
+## The code
+It's in site/src, and its styles are in site/style.css. A .tests file tests the file of the same name.
+
+| Where | What's there |
 |-|-|
 | rules/ | The census of stones and clumps, the final tally and the fuel, in whole numbers, with their proofs |
 | space/ | Gravity, the heap, the tug, forecasts, encounters and the autopilot. Start with flight.stet |
+| space/flight/ | The parts of a flight: its stones, orders, choice, cracking, strain and settling |
 | life/ | The dinosaurs, and the land that burns |
 | scene/ | The shaders. Start with picture.stet |
-| panels/ | The text and controls over the picture |
+| panels/ | The text and controls over the picture. The rules for their words are in prompts.stet and lineage.stet |
 | verdict.stet, scoreboard.stet | The stars of one pass, and the best of each encounter |
-| camera.stet, clearing.stet | What the picture shows, and the part of the window that no panel covers |
-| world.stet, game.stet, app.stet | One pass, the page's state, and the page |
+| camera.stet, viewport.stet, clearing.stet | What the picture shows, the window that it's in, and the part of that which no panel covers |
+| world.stet, pass.stet | What's on the screen in one pass, and the rest of what a new pass resets |
+| game.stet, commands.stet, app.stet | The page's state, its keys, and the page |
+| page_tests/ | The tests that open the page, in a file for each subject. tabs.tests has the steps that they share |
 
 The page uses Stet's look, icons, dialog, tooltips, shortcuts, tree_view and data_table. It leaves out toasts, since a break-up would stack several over the sky, and the family tree already reports each split. It leaves out zoomable, since a drag steers the tug and the camera frames the scene by itself.

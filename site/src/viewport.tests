@@ -3,7 +3,8 @@ import shading { vec2 }
 // A window with no panels, for tests that don't look at the picture.
 pub const laptop: Viewport = Viewport { aspect: 1.6, short_side: 800, clear: clearing.whole_window }
 
-// In a narrow window, the sky ends this many pixels above the bottom. It's --below-sky in style.css.
+// In a narrow window, the sky ends this many pixels above the bottom. It's --below-sky in
+// style.css.
 pub const below_narrow_sky = 144
 
 test "a viewport has its canvas's shape, and its short side is in the page's pixels" {
